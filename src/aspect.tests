@@ -1,0 +1,56 @@
+import ./grid { Latitude, Longitude }
+
+fn at(latitude: Latitude, longitude: Longitude) -> Point { Point { latitude, longitude } }
+
+fn opposite(point: Point) -> Point {
+  at(
+    -point.latitude,
+    if point.longitude > 0 { point.longitude - 180 } else { point.longitude + 180 },
+  )
+}
+
+test "the normal aspect moves nothing" (point: Point) {
+  aspect = Aspect(north_pole)
+  place = aspect.place(point)
+  expect place.latitude == F64(point.latitude)
+  if -90 < point.latitude < 90 {
+    // 180°E and 180°W are one meridian.
+    expect place.longitude == F64(point.longitude)
+      or (point.longitude.abs() == 180 and place.longitude.abs() == 180.0)
+    expect (aspect.true_east(point) - vec2(1.0, 0.0)).length() < 1e-12
+  }
+}
+
+test "the pole and the point opposite it land exactly on the map's poles" (pole: Point) {
+  expect Aspect(pole).place(pole).latitude == 90.0
+  expect Aspect(pole).place(opposite(pole)).latitude == -90.0
+}
+
+test "the meridian north of the pole lands exactly on the seam" (pole: Point, latitude: Latitude) {
+  if latitude > pole.latitude and latitude - pole.latitude < 180 {
+    expect Aspect(pole).place(at(latitude, pole.longitude)).longitude.abs() == 180.0
+  }
+}
+
+test "points a quarter turn from the pole land exactly on the map's equator" (pole: Point) {
+  along_meridian = if pole.latitude > 0 { pole.latitude - 90 } else { pole.latitude + 90 }
+  along_equator = if pole.longitude > 0 { pole.longitude - 90 } else { pole.longitude + 90 }
+  expect Aspect(pole).place(at(along_meridian, pole.longitude)).latitude == 0.0
+  expect Aspect(pole).place(at(0, along_equator)).latitude == 0.0
+}
+
+test "true east is a unit vector, even at a pole of the earth or the map" (
+  pole: Point,
+  point: Point,
+) {
+  for tried in [point, pole, opposite(pole), north_pole] {
+    expect Aspect(pole).true_east(tried).length().is_near(1.0, 1e-12)
+  }
+}
+
+test "in the transverse aspect, the equator runs along the map's meridians" {
+  aspect = Aspect(at(0, 0))
+  expect aspect.place(at(-90, 0)) == Place { latitude: 0.0, longitude: 0.0 }
+  expect aspect.place(at(0, 30)) == Place { latitude: 60.0, longitude: 90.0 }
+  expect (aspect.true_east(at(0, 30)) - vec2(0.0, -1.0)).length() < 1e-12
+}
