@@ -1,0 +1,106 @@
+// Finds a projection's derivatives by central differences, with steps that shrink near its cuts:
+// the seam, the poles, the horizon and the point opposite the center.
+import extra/space
+import ./projections { Place, Projection, Vec2 }
+
+// In degrees. Away from the cuts, this step is good to about 11 digits.
+const widest_step = 0.02
+
+// A step covers at most this share of the way to the nearest cut.
+const step_share = 0.125
+
+// In degrees. Nearer a cut than this, the rounding in the place itself would show in the scale.
+const least_clearance = 1e-7
+
+// The share of the area scale that rounding may spoil before a measurement is given up.
+const tolerance = 2e-5
+
+// Where a short step east and a short step north go on the map, for each unit of their length.
+pub data Jacobian { east: Vec2, north: Vec2 }
+
+pub fn Jacobian.area_scale(self) -> F64 { @east.cross(@north) }
+
+// Returns none if the place is on a cut, or so near one that a step that fits is lost in rounding.
+pub fn jacobian(projection: Projection, place: Place) -> Jacobian? {
+  require place.latitude.abs() <= 90.0, place.longitude.abs() <= 180.0
+
+  (latitude_step, longitude_step) = match projection.family {
+    :world =>
+      (try step_within(90.0 - place.latitude.abs()), try step_within(180.0 - place.longitude.abs()))
+    :azimuthal => (try step_within(place.latitude - projection.lowest), widest_step)
+  }
+
+  north = slope(projection, place, :latitude, latitude_step)
+  east = if place.latitude == 90.0 {
+    // An azimuthal map's center has no parallel, so east is down the meridian a quarter turn on.
+    turned = Place { ..place, longitude: place.longitude + 90.0 }
+    slope(projection, turned, :latitude, latitude_step).over(-1.0)
+  } else {
+    parallel_radius = space.direction_from_degrees(place.latitude).x
+    slope(projection, place, :longitude, longitude_step).over(parallel_radius)
+  }
+
+  found = Jacobian { east: east.value, north: north.value }
+  noise = east.noise * north.value.length() + north.noise * east.value.length()
+  if noise <= tolerance * found.area_scale() { found } else { none }
+}
+
+fn step_within(clearance: F64) -> F64? {
+  if clearance < least_clearance { return none }
+  min(widest_step, clearance * step_share)
+}
+
+type Axis = latitude | longitude
+
+fn moved(place: Place, axis: Axis, degrees: F64) -> Place {
+  match axis {
+    :latitude => Place { ..place, latitude: place.latitude + degrees }
+    :longitude => Place { ..place, longitude: place.longitude + degrees }
+  }
+}
+
+// A derivative per radian, and an estimate of how far rounding may have moved it.
+type Slope { value: Vec2, noise: F64 }
+
+fn Slope.over(self, divisor: F64) -> Slope {
+  Slope { value: @value / divisor, noise: @noise / divisor.abs() }
+}
+
+// Combines two central differences so that their leading errors cancel (Richardson extrapolation).
+// That allows a much longer step, which matters where the map barely moves, as at the rim of an
+// equal-area map.
+fn slope(projection: Projection, place: Place, axis: Axis, step: F64) -> Slope {
+  proved require 0.0 <= step <= widest_step
+  proved require is_between_cuts(projection, moved(place, axis, -step))
+  proved require is_between_cuts(projection, moved(place, axis, step))
+
+  wide = difference(projection, moved(place, axis, -step), moved(place, axis, step))
+  narrow = difference(projection, moved(place, axis, -step / 2.0), moved(place, axis, step / 2.0))
+  Slope {
+    value: (narrow.value * 4.0 - wide.value) / 3.0,
+    noise: (narrow.noise * 4.0 + wide.noise) / 3.0,
+  }
+}
+
+// The piece of the sphere that a projection draws without a break. It has no holes or dents, so the
+// straight way between two places in it can't meet a cut.
+spec fn is_between_cuts(projection: Projection, place: Place) -> Bool {
+  match projection.family {
+    :world => -90.0 < place.latitude < 90.0 and -180.0 < place.longitude < 180.0
+    :azimuthal => projection.lowest < place.latitude < 180.0 - projection.lowest
+  }
+}
+
+// The two places share a latitude or a longitude.
+fn difference(projection: Projection, from: Place, to: Place) -> Slope {
+  proved require is_between_cuts(projection, from) and is_between_cuts(projection, to)
+
+  // The span is taken from the places, since adding the step to a coordinate rounded it.
+  span = ((to.latitude - from.latitude) + (to.longitude - from.longitude)).to_radians()
+  start = projection.project(from)
+  end = projection.project(to)
+  Slope {
+    value: (end - start) / span,
+    noise: F64.epsilon() * (start.length() + end.length()) / span,
+  }
+}
