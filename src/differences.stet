@@ -20,6 +20,8 @@ pub data Jacobian { east: Vec2, north: Vec2 }
 
 pub fn Jacobian.area_scale(self) -> F64 { @east.cross(@north) }
 
+pub fn Jacobian.apply(self, step: Vec2) -> Vec2 { @east * step.x + @north * step.y }
+
 // Returns none if the place is on a cut, or so near one that a step that fits is lost in rounding.
 pub fn jacobian(projection: Projection, place: Place) -> Jacobian? {
   require place.latitude.abs() <= 90.0, place.longitude.abs() <= 180.0
