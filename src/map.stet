@@ -1,0 +1,84 @@
+// Draws the map: its outline, and an ellipse at each grid point that has one.
+import markup
+import vectors { vec2 }
+import ./figures { Angle, coordinate }
+import ./lines { Line }
+import ./projections { Vec2 }
+import ./study { Drawn, Study }
+
+// In pixels. The padding leaves room for the ellipses that hang over the outline.
+pub const width = 1040
+const max_height = 840
+const padding = 40
+
+// An undistorted ellipse's radius is this share of the spacing, or of `widest_spacing` if less.
+const radius_share = 0.2
+const widest_spacing = 30.0
+
+// The colors of the ellipses. Each band takes the angular errors from its own up to the next one's.
+pub table Band | from: Angle | label: Str   | color: Str {
+  true_shape   | 0           | "under 1°"   | "#7cc4a8"
+  slight       | 1           | "1° to 10°"  | "#e6e88a"
+  moderate     | 10          | "10° to 25°" | "#fdc468"
+  strong       | 25          | "25° to 50°" | "#f4824e"
+  severe       | 50          | "50° and up" | "#c9334f"
+}
+
+pub fn band(angular_error: Angle) -> Band {
+  bands = Band.all
+  bands.last_where(candidate => candidate.from <= angular_error) else panic("no error is below 0")
+}
+
+// How the map fits on the page. `radius` is that of an undistorted ellipse, in pixels.
+pub type Panel { pub readonly height: Int, pub readonly radius: F64, pixels_per_unit: F64 }
+
+pub fn Panel.new(study: Study) -> Panel {
+  // Every map is symmetric about its origin.
+  var reach = vec2(0.0, 0.0)
+  for position in lines.outline(study.projection) { reach = reach.max(position.abs()) }
+  pixels_per_unit = min(F64(width / 2 - padding) / reach.x, F64(max_height / 2 - padding) / reach.y)
+  half_height = (reach.y * pixels_per_unit).round().to_int() else panic("the outline is finite")
+  arc = min(F64(study.grid.spacing), widest_spacing) * radius_share
+  Panel {
+    height: 2 * (half_height + padding),
+    radius: arc.to_radians() * pixels_per_unit,
+    pixels_per_unit,
+  }
+}
+
+// Draws the panel with its top at `top`. An inner <svg> cuts off ellipses that outgrow the panel.
+pub fn Panel.draw<E>(self, study: Study, top: Int, emit: fn(Html) fails E) {
+  border = @path(lines.outline(study.projection))
+  emit("""
+    <svg id="map" y="{top}" width="{width}" height="{@height}">
+    <g transform="translate({width / 2} {@height / 2})">
+    <path id="outline" d="{border}Z" fill="#f2f6fa" stroke="#33475b" stroke-width="1.2"/>
+    <g id="ellipses" stroke="#22303f" stroke-width="{figures.radius(min(@radius / 16.0, 0.8))}" fill-opacity="0.75">
+    """)
+  study.each_drawn(drawn => emit(@ellipse(drawn)))
+  emit("</g></g></svg>")
+}
+
+fn Panel.path(self, line: Line) -> Text {
+  "M" + line.map(position => pair(position * @pixels_per_unit)).join("L")
+}
+
+// The solid arm points north along the meridian, and the pale one east along the parallel.
+fn Panel.ellipse(self, drawn: Drawn) -> Html {
+  shape = drawn.indicatrix
+  color = band(figures.angle(shape.angular_error)).color
+  major = figures.radius(shape.major * @radius)
+  minor = figures.radius(shape.minor * @radius)
+  var group: Html = "<g transform=\"translate({pair(drawn.center * @pixels_per_unit)})\">"
+  group.add("<title>{figures.position(drawn.point)}</title>")
+  group.add(
+    "<ellipse rx=\"{major}\" ry=\"{minor}\" transform=\"rotate({coordinate(-shape.heading)})\" fill=\"{color}\"/>"
+  )
+  group.add("<path d=\"M0 0L{pair(shape.north * @radius)}\"/>")
+  group.add("<path d=\"M0 0L{pair(shape.east * @radius)}\" stroke-opacity=\"0.4\"/>")
+  group.add("</g>")
+  group
+}
+
+// The map's y goes up, and the page's goes down.
+fn pair(pixels: Vec2) -> Text { "{coordinate(pixels.x)} {coordinate(-pixels.y)}" }

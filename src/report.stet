@@ -1,0 +1,37 @@
+// Lays out the page.
+import markup
+import ./aspect { north_pole }
+import ./figures
+import ./map { Panel }
+import ./study { Study }
+
+// In pixels.
+const margin = 40
+const heading_height = 84
+
+// Passes the SVG to `emit` a piece at a time.
+pub fn write<E>(study: Study, emit: fn(Html) fails E) {
+  panel = Panel(study)
+  width = map.width
+  height = heading_height + panel.height
+  emit("""
+    <svg xmlns="http://www.w3.org/2000/svg" width="{width}" height="{height}" viewBox="0 0 {width} {height}" font-family="Helvetica, Arial, sans-serif" font-size="12" fill="#22303f">
+    <title>Distortion of the {study.projection.title} projection</title>
+    <rect width="{width}" height="{height}" fill="white"/>
+    <text x="{margin}" y="52" font-size="26" font-weight="bold">{study.projection.title}</text>
+    <text x="{margin}" y="76" font-size="14">{subtitle(study)}</text>
+    """)
+  panel.draw(study, heading_height, emit)
+  emit("</svg>")
+}
+
+fn subtitle(study: Study) -> Text {
+  pole = figures.position(study.pole)
+  aspect = match study.projection.family {
+    :azimuthal => "Centered on {pole}"
+    :world if study.pole == north_pole => "Normal aspect"
+    :world => "The map's pole is at {pole}"
+  }
+
+  "{aspect}, with a grid point every {figures.degrees(study.grid.spacing)}."
+}
