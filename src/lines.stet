@@ -1,4 +1,6 @@
 // The lines of the map, as runs of positions in the projection's own units.
+import ./aspect { Aspect }
+import ./grid { Degrees, Point, Spacing }
 import ./projections { Place, Projection, Vec2 }
 
 pub type Line = List<Vec2>
@@ -23,4 +25,76 @@ pub fn outline(projection: Projection) -> Line {
   }
 
   border
+}
+
+// A fine grid gets a line only at every few of its meridians and parallels.
+const least_line_spacing: Degrees = 10
+
+// Returns the earth's meridians and parallels, broken wherever they leave the map or cross a cut.
+// No straight piece is longer than `longest`.
+pub fn graticule(
+  projection: Projection,
+  aspect: Aspect,
+  spacing: Spacing,
+  longest: F64,
+) -> List<Line> {
+  gap = spacing * least_line_spacing.units.ceil_div(spacing.units)
+  var tracer = Tracer { projection, aspect, longest }
+  last = Degrees(180).units / gap.units
+  for step in -last..=last {
+    angle = gap * step
+    if angle != -180 { tracer.follow(:meridian(angle)) }
+    if -90 < angle < 90 { tracer.follow(:parallel(angle)) }
+  }
+
+  tracer.lines
+}
+
+type Course = meridian(longitude: Degrees) | parallel(latitude: Degrees)
+
+// `along` is the coordinate that changes on the course. `position` is none if it's off the map.
+type Stop { along: Degrees, place: Place, position: Vec2? }
+
+type Tracer { projection: Projection, aspect: Aspect, longest: F64, lines: List<Line> = [] }
+
+fn Tracer.follow(edit self, course: Course) {
+  end = if course is :meridian(_) { 90 } else { 180 }
+  for degree in -end..end by 2 {
+    @join(course, @stop(course, Degrees(degree)), @stop(course, Degrees(degree + 2)))
+  }
+}
+
+fn Tracer.stop(self, course: Course, along: Degrees) -> Stop {
+  place = @aspect.place(match course {
+    :meridian(longitude) => Point { latitude: along, longitude }
+    :parallel(latitude) => Point { latitude, longitude: along }
+  })
+
+  position: Vec2? = if @projection.is_in_frame(place) { @projection.project(place) } else { none }
+  Stop { along, place, position }
+}
+
+// Halves the stretch until its pieces can be drawn straight. A piece that can't be halved any more
+// has a cut or the map's frame in it, and is left as a gap.
+fn Tracer.join(edit self, course: Course, from: Stop, to: Stop) {
+  if from.position is none and to.position is none { return }
+  crosses_seam =
+    @projection.family is :world and (to.place.longitude - from.place.longitude).abs() > 180.0
+  if from.position is some(start)
+      and to.position is some(end)
+      and not crosses_seam
+      and (end - start).length() <= @longest {
+    @add(start, end)
+    return
+  }
+
+  middle = @stop(course, (from.along + to.along).div(2, :floor))
+  if middle.along == from.along { return }
+  @join(course, from, middle)
+  @join(course, middle, to)
+}
+
+fn Tracer.add(edit self, start: Vec2, end: Vec2) {
+  if @lines.last()?.last() != start { @lines.push([start]) }
+  @lines[@lines.size - 1].push(end)
 }

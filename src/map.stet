@@ -1,6 +1,8 @@
-// Draws the map: its outline, and an ellipse at each grid point that has one.
+// Draws the map: its outline, the meridians and parallels, and an ellipse at each grid point that
+// has one.
 import markup
 import vectors { vec2 }
+import ./aspect { Aspect }
 import ./figures { Angle, coordinate }
 import ./lines { Line }
 import ./projections { Vec2 }
@@ -10,6 +12,7 @@ import ./study { Drawn, Study }
 pub const width = 1040
 const max_height = 840
 const padding = 40
+const longest_straight = 10.0
 
 // An undistorted ellipse's radius is this share of the spacing, or of `widest_spacing` if less.
 const radius_share = 0.2
@@ -49,10 +52,13 @@ pub fn Panel.new(study: Study) -> Panel {
 // Draws the panel with its top at `top`. An inner <svg> cuts off ellipses that outgrow the panel.
 pub fn Panel.draw<E>(self, study: Study, top: Int, emit: fn(Html) fails E) {
   border = @path(lines.outline(study.projection))
+  longest = longest_straight / @pixels_per_unit
+  graticule = lines.graticule(study.projection, Aspect(study.pole), study.grid.spacing, longest)
   emit("""
     <svg id="map" y="{top}" width="{width}" height="{@height}">
     <g transform="translate({width / 2} {@height / 2})">
     <path id="outline" d="{border}Z" fill="#f2f6fa" stroke="#33475b" stroke-width="1.2"/>
+    <path id="graticule" d="{graticule.map(line => @path(line)).join("")}" fill="none" stroke="#8fa3b8" stroke-width="0.6"/>
     <g id="ellipses" stroke="#22303f" stroke-width="{figures.radius(min(@radius / 16.0, 0.8))}" fill-opacity="0.75">
     """)
   study.each_drawn(drawn => emit(@ellipse(drawn)))
