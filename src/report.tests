@@ -1,0 +1,74 @@
+import ./grid { Grid, Point, Spacing }
+import ./projections { Projection }
+
+fn svg_of(projection: Projection, pole: Point, spacing: Spacing) -> Text {
+  var svg = ""
+  write(Study { projection, pole, grid: Grid { spacing } }, piece => svg.add("{piece.xml()}\n"))
+  svg
+}
+
+// Returns the text in each line of the group with this id, with a list item for each element.
+fn rows(svg: Str, id: Str) -> List<List<Text>> {
+  (_, some(rest)) = svg.cut_text("<g id=\"{id}\"") else panic("the group is missing")
+  (group, _) = rest.cut_text("\n</g>")
+  var found = List<List<Text>>()
+  for line in group.lines()[1..] {
+    var cells = List<Text>()
+    for piece in line.split('<') {
+      if piece.cut('>').1 is some(text) and not text.is_empty() { cells.push(text) }
+    }
+
+    found.push(cells)
+  }
+
+  found
+}
+
+test "Mercator's map has the rows that a textbook gives" {
+  svg = svg_of(:mercator, north_pole, 60)
+  expect rows(svg, "measured")[2] == ["3", "60°N", "0°", "2.000", "2.000", "4.000", "0.00°"]
+  expect rows(svg, "skipped").map(row => row.join(" "))
+    == ["60°N 180° on the seam", "0° 180° on the seam", "60°S 180° on the seam"]
+  expect svg.contains(">Distortion at 15 points<") and svg.contains(">3 points skipped<")
+}
+
+test "the equirectangular map doubles the parallel at 60°" {
+  expect rows(svg_of(:equirectangular, north_pole, 60), "measured")[0]
+    == ["1", "60°N", "120°W", "1.000", "2.000", "2.000", "38.94°"]
+}
+
+test "either table may be empty" {
+  expect rows(svg_of(:orthographic, north_pole, 180), "measured").is_empty()
+  expect rows(svg_of(:azimuthal_equidistant, north_pole, 180), "skipped").is_empty()
+}
+
+// Poles at multiples of 15° put grid points exactly on the cuts, and a nudge puts them just beside.
+type Fifteens = Int where -6 <= it <= 6
+type Nudge = Int where 0 <= it <= 2
+
+test "every grid point appears exactly once, and no number is NaN or infinite" (
+  projection: Projection,
+  north: Fifteens,
+  east: Fifteens,
+  nudges: (Nudge, Nudge),
+) {
+  pole = Point {
+    latitude: grid.Degrees.units(north * 15_000_000 - north.sign() * nudges.0),
+    longitude: grid.Degrees.units(east * 30_000_000 - east.sign() * nudges.1),
+  }
+
+  svg = svg_of(projection, pole, 45)
+  ellipses = rows(svg, "ellipses").map(row => row[0])
+  expect rows(svg, "measured").map(row => "{row[1]} {row[2]}") == ellipses
+
+  var expected: List<Text> = ["90°N 0°", "90°S 0°"]
+  for latitude in ["45°N", "0°", "45°S"] {
+    for longitude in ["135°W", "90°W", "45°W", "0°", "45°E", "90°E", "135°E", "180°"] {
+      expected.push("{latitude} {longitude}")
+    }
+  }
+
+  skipped = rows(svg, "skipped").map(row => "{row[0]} {row[1]}")
+  expect (ellipses + skipped).sorted() == expected.sorted()
+  expect not svg.contains("NaN") and not svg.contains("Infinity")
+}

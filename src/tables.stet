@@ -1,0 +1,135 @@
+// Writes the table of measured points and the list of skipped ones.
+import markup
+import ./figures
+import ./study { Study }
+
+// In pixels.
+const row_height = 15
+const title_height = 34
+const header_height = 20
+const gutter = 40
+
+// A table grows wider only once its blocks are this many rows long.
+const least_full_block = 60
+
+// A column's `edge` is the x of its right side, or of its left if it isn't a column of numbers.
+data Column { header: Text, edge: Int, anchor: Anchor = :end }
+type Anchor = start | end
+
+const measured_columns: List<Column> = [
+  Column { header: "No.", edge: 46 },
+  Column { header: "Latitude", edge: 126 },
+  Column { header: "Longitude", edge: 212 },
+  Column { header: "Meridian", edge: 278 },
+  Column { header: "Parallel", edge: 342 },
+  Column { header: "Area scale", edge: 416 },
+  Column { header: "Angular error", edge: 502 },
+]
+
+const skipped_columns: List<Column> = [
+  Column { header: "Latitude", edge: 72 },
+  Column { header: "Longitude", edge: 154 },
+  Column { header: "Reason", edge: 166, anchor: :start },
+]
+
+// Where a table goes. Its rows run down one block and then down the next, as in a newspaper.
+pub type Layout { left: Int, top: Int, row_count: Int, block_rows: Int, block_width: Int }
+
+// A long table grows both ways, so that the page keeps a shape that can be printed.
+pub fn measured_layout(row_count: Int, left: Int, top: Int) -> Layout {
+  block_width = 508
+  longest = max(least_full_block, (row_count * block_width / row_height).isqrt())
+  blocks = max(1, row_count.ceil_div(longest))
+  Layout { left, top, row_count, block_rows: max(1, row_count.ceil_div(blocks)), block_width }
+}
+
+// Two blocks fit under the map.
+pub fn skipped_layout(row_count: Int, left: Int, top: Int) -> Layout {
+  Layout { left, top, row_count, block_rows: max(1, row_count.ceil_div(2)), block_width: 460 }
+}
+
+fn Layout.block_count(self) -> Int { @row_count.ceil_div(@block_rows) }
+
+fn Layout.block_left(self, block: Int) -> Int { @left + block * (@block_width + gutter) }
+
+fn Layout.row_top(self, row: Int) -> Int { @top + title_height + header_height + row * row_height }
+
+// This includes a gutter after the last block.
+pub fn Layout.right(self) -> Int { @block_left(max(1, @block_count())) }
+
+pub fn Layout.bottom(self) -> Int { @row_top(@block_rows) }
+
+pub fn write_measured<E>(study: Study, layout: Layout, emit: fn(Html) fails E) {
+  emit(
+    layout.heading(
+      "Distortion at {layout.row_count.with_noun("point", "points")}",
+      measured_columns,
+    )
+  )
+  emit("<g id=\"measured\" font-size=\"11\">")
+  study.each_drawn(drawn => {
+    shape = drawn.indicatrix
+    emit(layout.row(drawn.number - 1, measured_columns, [
+      "{drawn.number}",
+      figures.latitude(drawn.point),
+      figures.longitude(drawn.point),
+      figures.scale(shape.north.length()),
+      figures.scale(shape.east.length()),
+      figures.scale(shape.area_scale),
+      "{figures.angle(shape.angular_error)}°",
+    ]))
+  })
+
+  emit("</g>")
+}
+
+pub fn write_skipped<E>(study: Study, layout: Layout, emit: fn(Html) fails E) {
+  emit(layout.heading("{layout.row_count.with_noun("point", "points")} skipped", skipped_columns))
+  emit("<g id=\"skipped\" font-size=\"11\">")
+  study.each_skipped(skipped => {
+    emit(layout.row(skipped.number - 1, skipped_columns, [
+      figures.latitude(skipped.point),
+      figures.longitude(skipped.point),
+      skipped.reason.explanation,
+    ]))
+  })
+
+  emit("</g>")
+}
+
+// The title, and the column headers over each block.
+fn Layout.heading(self, title: Str, columns: [Column]) -> Html {
+  var heading: Html = "<g font-size=\"11\" font-weight=\"bold\">"
+  heading.add("<text x=\"{@left}\" y=\"{@top + 18}\" font-size=\"16\">{title}</text>")
+  rule = @row_top(0)
+  for block in 0..@block_count() {
+    left = @block_left(block)
+    heading.add(line_of_cells(left, rule - 6, columns, columns.map(column => column.header)))
+    heading.add("<rect x=\"{left}\" y=\"{rule - 1}\" width=\"{@block_width}\" height=\"1\"/>")
+  }
+
+  heading.add("</g>")
+  heading
+}
+
+fn Layout.row(self, index: Int, columns: [Column], cells: [Text]) -> Html {
+  left = @block_left(index / @block_rows)
+  row = index % @block_rows
+  top = @row_top(row)
+  text = line_of_cells(left, top + row_height - 4, columns, cells)
+  if row % 2 == 0 { return text }
+  "<rect x=\"{left}\" y=\"{top}\" width=\"{@block_width}\" height=\"{row_height}\" fill=\"#f2f6fa\"/>{text}"
+}
+
+fn line_of_cells(left: Int, baseline: Int, columns: [Column], cells: [Text]) -> Html {
+  require cells.size == columns.size
+
+  var spans = List<Html>()
+  for at, column in columns {
+    spans.push(
+      "<tspan x=\"{left + column.edge}\" text-anchor=\"{column.anchor}\">{cells[at]}</tspan>"
+    )
+  }
+
+  "<text y=\"{baseline}\">{spans}</text>"
+}
