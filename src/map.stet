@@ -13,10 +13,13 @@ pub const width = 1040
 const max_height = 840
 const padding = 40
 const longest_straight = 10.0
+const least_numbered_radius = 5.0
 
 // An undistorted ellipse's radius is this share of the spacing, or of `widest_spacing` if less.
 const radius_share = 0.2
 const widest_spacing = 30.0
+
+pub const opacity = 0.75
 
 // The colors of the ellipses. Each band takes the angular errors from its own up to the next one's.
 pub table Band | from: Angle | label: Str   | color: Str {
@@ -49,6 +52,9 @@ pub fn Panel.new(study: Study) -> Panel {
   }
 }
 
+// Whether the ellipses are large enough to show the numbers of their rows.
+pub fn Panel.is_numbered(self) -> Bool { @radius >= least_numbered_radius }
+
 // Draws the panel with its top at `top`. An inner <svg> cuts off ellipses that outgrow the panel.
 pub fn Panel.draw<E>(self, study: Study, top: Int, emit: fn(Html) fails E) {
   border = @path(lines.outline(study.projection))
@@ -59,7 +65,7 @@ pub fn Panel.draw<E>(self, study: Study, top: Int, emit: fn(Html) fails E) {
     <g transform="translate({width / 2} {@height / 2})">
     <path id="outline" d="{border}Z" fill="#f2f6fa" stroke="#33475b" stroke-width="1.2"/>
     <path id="graticule" d="{graticule.map(line => @path(line)).join("")}" fill="none" stroke="#8fa3b8" stroke-width="0.6"/>
-    <g id="ellipses" stroke="#22303f" stroke-width="{figures.radius(min(@radius / 16.0, 0.8))}" fill-opacity="0.75">
+    <g id="ellipses" stroke="#22303f" stroke-width="{figures.radius(min(@radius / 16.0, 0.8))}" text-anchor="middle">
     """)
   study.each_drawn(drawn => emit(@ellipse(drawn)))
   emit("</g></g></svg>")
@@ -78,10 +84,17 @@ fn Panel.ellipse(self, drawn: Drawn) -> Html {
   var group: Html = "<g transform=\"translate({pair(drawn.center * @pixels_per_unit)})\">"
   group.add("<title>{figures.position(drawn.point)}</title>")
   group.add(
-    "<ellipse rx=\"{major}\" ry=\"{minor}\" transform=\"rotate({coordinate(-shape.heading)})\" fill=\"{color}\"/>"
+    "<ellipse rx=\"{major}\" ry=\"{minor}\" transform=\"rotate({coordinate(-shape.heading)})\" fill=\"{color}\" fill-opacity=\"{opacity}\"/>"
   )
   group.add("<path d=\"M0 0L{pair(shape.north * @radius)}\"/>")
-  group.add("<path d=\"M0 0L{pair(shape.east * @radius)}\" stroke-opacity=\"0.4\"/>")
+  group.add("<path d=\"M0 0L{pair(shape.east * @radius)}\" stroke-opacity=\"0.5\"/>")
+  if @is_numbered() {
+    size = min(@radius * 0.7, 11.0)
+    group.add(
+      "<text stroke=\"none\" y=\"{coordinate(size)}\" font-size=\"{coordinate(size)}\">{drawn.number}</text>"
+    )
+  }
+
   group.add("</g>")
   group
 }

@@ -1,14 +1,15 @@
-// Lays out the page: the map with the skipped points below it, and the table beside it.
+// Lays out the page: the map with its key and the skipped points below it, and the table beside it.
 import markup
 import ./aspect { north_pole }
 import ./figures
-import ./map { Panel }
+import ./map { Band, Panel }
 import ./study { Study }
 import ./tables
 
 // In pixels.
 const margin = 40
 const heading_height = 84
+const key_height = 110
 
 // Passes the SVG to `emit` a piece at a time.
 pub fn write<E>(study: Study, emit: fn(Html) fails E) {
@@ -16,7 +17,8 @@ pub fn write<E>(study: Study, emit: fn(Html) fails E) {
   drawn_count = study.count_drawn()
   skipped_count = study.grid.size() - drawn_count
   measured = tables.measured_layout(drawn_count, map.width + margin / 2, margin)
-  skipped = tables.skipped_layout(skipped_count, margin, heading_height + panel.height)
+  key_top = heading_height + panel.height
+  skipped = tables.skipped_layout(skipped_count, margin, key_top + key_height)
   width = measured.right()
   height = max(measured.bottom(), skipped.bottom()) + margin
   emit("""
@@ -27,6 +29,7 @@ pub fn write<E>(study: Study, emit: fn(Html) fails E) {
     <text x="{margin}" y="76" font-size="14">{subtitle(study)}</text>
     """)
   panel.draw(study, heading_height, emit)
+  emit(key(panel, key_top))
   tables.write_measured(study, measured, emit)
   tables.write_skipped(study, skipped, emit)
   emit("</svg>")
@@ -41,4 +44,25 @@ fn subtitle(study: Study) -> Text {
   }
 
   "{aspect}, with a grid point every {figures.degrees(study.grid.spacing)}."
+}
+
+fn key(panel: Panel, top: Int) -> Html {
+  var swatches = List<Html>()
+  for band in Band.all {
+    left = 320 + 130 * Int(band)
+    swatches.push("""
+      <rect x="{left}" y="13" width="22" height="14" fill="{band.color}" fill-opacity="{map.opacity}"/><text x="{left + 28}" y="24">{band.label}</text>
+      """)
+  }
+
+  numbers = if panel.is_numbered() { " Its number is its row in the table." } else { "" }
+  """
+    <g id="key" transform="translate({margin} {top})">
+    <circle cx="{figures.radius(panel.radius)}" cy="20" r="{figures.radius(panel.radius)}" fill="none" stroke="#22303f" stroke-width="0.8"/>
+    <text x="{figures.coordinate(2.0 * panel.radius + 8.0)}" y="24">True scale</text>
+    <text x="306" y="24" text-anchor="end">Largest angular error:</text>{swatches}
+    <text y="76">Each ellipse shows what becomes of that circle. Its dark arm points north along the meridian, and its pale arm east along the parallel.{numbers}</text>
+    <text y="92">In the table, Meridian and Parallel are the scales along those arms, where 1 is true.</text>
+    </g>
+    """
 }

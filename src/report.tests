@@ -37,6 +37,11 @@ test "the equirectangular map doubles the parallel at 60°" {
     == ["1", "60°N", "120°W", "1.000", "2.000", "2.000", "38.94°"]
 }
 
+test "an ellipse shows its row's number, unless it's too small" {
+  expect rows(svg_of(:mercator, north_pole, 60), "ellipses")[2] == ["60°N 0°", "3"]
+  expect rows(svg_of(:mercator, north_pole, 7), "ellipses")[0] == ["84°N 175°W"]
+}
+
 test "either table may be empty" {
   expect rows(svg_of(:orthographic, north_pole, 180), "measured").is_empty()
   expect rows(svg_of(:azimuthal_equidistant, north_pole, 180), "skipped").is_empty()
