@@ -16,9 +16,9 @@ pub fn write<E>(study: Study, emit: fn(Html) fails E) {
   panel = Panel(study)
   drawn_count = study.count_drawn()
   skipped_count = study.grid.size() - drawn_count
-  measured = tables.measured_layout(drawn_count, map.width + margin / 2, margin)
   key_top = heading_height + panel.height
   skipped = tables.skipped_layout(skipped_count, margin, key_top + key_height)
+  measured = tables.measured_layout(drawn_count, map.width + margin / 2, margin, skipped.bottom())
   width = measured.right()
   height = max(measured.bottom(), skipped.bottom()) + margin
   emit("""

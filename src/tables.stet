@@ -7,10 +7,10 @@ import ./study { Study }
 const row_height = 15
 const title_height = 34
 const header_height = 20
-const gutter = 40
+const gutter = 30
 
 // A table grows wider only once its blocks are this many rows long.
-const least_full_block = 60
+const least_full_block = 64
 
 // A column's `edge` is the x of its right side, or of its left if it isn't a column of numbers.
 data Column { header: Text, edge: Int, anchor: Anchor = :end }
@@ -27,25 +27,28 @@ const measured_columns: List<Column> = [
 ]
 
 const skipped_columns: List<Column> = [
-  Column { header: "Latitude", edge: 72 },
-  Column { header: "Longitude", edge: 154 },
-  Column { header: "Reason", edge: 166, anchor: :start },
+  Column { header: "Latitude", edge: 68 },
+  Column { header: "Longitude", edge: 150 },
+  Column { header: "Reason", edge: 158, anchor: :start },
 ]
 
 // Where a table goes. Its rows run down one block and then down the next, as in a newspaper.
 pub type Layout { left: Int, top: Int, row_count: Int, block_rows: Int, block_width: Int }
 
-// A long table grows both ways, so that the page keeps a shape that can be printed.
-pub fn measured_layout(row_count: Int, left: Int, top: Int) -> Layout {
+// A long table grows both ways, so that the page keeps a shape that can be printed. It may
+// always reach down to `bottom`, since the page is that long anyway.
+pub fn measured_layout(row_count: Int, left: Int, top: Int, bottom: Int) -> Layout {
   block_width = 508
-  longest = max(least_full_block, (row_count * block_width / row_height).isqrt())
+  rows_that_fit = (bottom - top - title_height - header_height) / row_height
+  rows_of_a_square = (row_count * block_width / row_height).isqrt()
+  longest = max(least_full_block, max(rows_that_fit, rows_of_a_square))
   blocks = max(1, row_count.ceil_div(longest))
   Layout { left, top, row_count, block_rows: max(1, row_count.ceil_div(blocks)), block_width }
 }
 
-// Two blocks fit under the map.
+// Three blocks fit under the map.
 pub fn skipped_layout(row_count: Int, left: Int, top: Int) -> Layout {
-  Layout { left, top, row_count, block_rows: max(1, row_count.ceil_div(2)), block_width: 460 }
+  Layout { left, top, row_count, block_rows: max(1, row_count.ceil_div(3)), block_width: 300 }
 }
 
 fn Layout.block_count(self) -> Int { @row_count.ceil_div(@block_rows) }
