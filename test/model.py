@@ -1,0 +1,184 @@
+#!/usr/bin/env python3
+"""Reads the built program's SVG as XML, and compares every point with a plain model.
+
+The model has the textbook formulas and one fixed step, so it's only good away from the cuts. The
+aspects below put each grid point either exactly on a cut or well clear of it.
+"""
+import os
+import re
+import subprocess
+import xml.etree.ElementTree as xml
+from math import acos, asin, atan2, cos, degrees, hypot, log, pi, radians, sin, sqrt, tan
+
+STEP = 1e-6
+
+
+def mollweide(lat, lon):
+    low, high = -pi / 2, pi / 2
+    for _ in range(60):
+        t = (low + high) / 2
+        low, high = (t, high) if 2 * t + sin(2 * t) < pi * sin(lat) else (low, t)
+    return sqrt(8) / pi * lon * cos(t), sqrt(2) * sin(t)
+
+
+def equal_earth(lat, lon):
+    a, b, c, d = 1.340264, -0.081106, 0.000893, 0.003796
+    t = asin(sqrt(3) / 2 * sin(lat))
+    x = 2 * sqrt(3) * lon * cos(t) / (3 * (9 * d * t**8 + 7 * c * t**6 + 3 * b * t**2 + a))
+    return x, d * t**9 + c * t**7 + b * t**3 + a * t
+
+
+def hammer(lat, lon):
+    root = sqrt(1 + cos(lat) * cos(lon / 2))
+    return sqrt(8) * cos(lat) * sin(lon / 2) / root, sqrt(2) * sin(lat) / root
+
+
+def winkel_tripel(lat, lon):
+    a = acos(cos(lat) * cos(lon / 2))
+    sinc = sin(a) / a if a else 1
+    return (lon * 2 / pi + 2 * cos(lat) * sin(lon / 2) / sinc) / 2, (lat + sin(lat) / sinc) / 2
+
+
+WORLD = {
+    "equirectangular": lambda lat, lon: (lon, lat),
+    "mercator": lambda lat, lon: (lon, log(tan(pi / 4 + lat / 2))),
+    "cylindrical-equal-area": lambda lat, lon: (lon, sin(lat)),
+    "sinusoidal": lambda lat, lon: (lon * cos(lat), lat),
+    "mollweide": mollweide,
+    "equal-earth": equal_earth,
+    "hammer": hammer,
+    "winkel-tripel": winkel_tripel,
+}
+
+# The radius on the map, for an angle from the center.
+AZIMUTHAL = {
+    "azimuthal-equidistant": lambda c: c,
+    "azimuthal-equal-area": lambda c: 2 * sin(c / 2),
+    "stereographic": lambda c: 2 * tan(c / 2),
+    "orthographic": sin,
+    "gnomonic": tan,
+}
+
+
+def oblique(pole, point, east=0, north=0):
+    """Returns the map's latitude and longitude in radians, a short step away from `point`."""
+    tilt, lat, lon = radians(pole[0]), radians(point[0]), radians(point[1] - pole[1])
+    out = cos(lat) - north * sin(lat)
+    x, y = out * cos(lon) - east * sin(lon), out * sin(lon) + east * cos(lon)
+    z = sin(lat) + north * cos(lat)
+    x, z = x * sin(tilt) - z * cos(tilt), x * cos(tilt) + z * sin(tilt)
+    return atan2(z, hypot(x, y)), atan2(y, x)
+
+
+def project(name, lat, lon):
+    if name in WORLD:
+        return complex(*WORLD[name](lat, lon))
+    return AZIMUTHAL[name](pi / 2 - lat) * complex(sin(lon), -cos(lon))
+
+
+def reason_to_skip(name, lat, lon):
+    lat, lon = round(degrees(lat), 10), round(degrees(lon), 10)
+    if name in WORLD:
+        if abs(lat) == 90:
+            is_corner = name in ("sinusoidal", "hammer")
+            return "at a corner of the map" if is_corner else "infinitely distorted"
+        if name == "mercator" and abs(lat) > 85:
+            return "outside the map's frame"
+        return "on the seam" if abs(lon) == 180 else None
+    if name in ("orthographic", "gnomonic") and lat < 0:
+        return "beyond the horizon"
+    if name == "orthographic":
+        return "on the horizon" if lat == 0 else None
+    if lat == (0 if name == "gnomonic" else -90):
+        return "infinitely distorted"
+    if 90 - lat > {"gnomonic": 65, "stereographic": 125}.get(name, 180):
+        return "outside the map's frame"
+    return None
+
+
+def numbers(text):
+    return [float(number) for number in re.findall(r"-?[\d.]+", text)]
+
+
+def on_page(text):
+    """Returns the last pair of numbers as a position, with y upward."""
+    x, y = numbers(text)[-2:]
+    return complex(x, -y)
+
+
+def point_of(*texts):
+    return tuple(numbers(text)[0] * (-1 if text[-1] in "SW" else 1) for text in texts)
+
+
+def check_ellipse(name, pole, point, row, group, radius, pixels_per_unit):
+    def at(**step):
+        return project(name, *oblique(pole, point, **step))
+
+    east = (at(east=STEP) - at(east=-STEP)) / (2 * STEP)
+    north = (at(north=STEP) - at(north=-STEP)) / (2 * STEP)
+
+    # Snyder's equations 4-12 and 4-13 give the sum and the difference of the axes.
+    h, k, area = abs(north), abs(east), east.real * north.imag - east.imag * north.real
+    total, difference = sqrt(h * h + k * k + 2 * area), sqrt(max(0, h * h + k * k - 2 * area))
+    for cell, scale in zip(row[3:6], (h, k, area)):
+        last_digit = float("0.001" + cell[5:]) if "e" in cell else 0.001
+        assert abs(float(cell) - scale) < 0.51 * last_digit, (cell, scale)
+    assert abs(numbers(row[6])[0] - degrees(2 * asin(difference / total))) < 0.0051, row
+
+    # The drawn ellipse has those axes, and the ends of both arms lie on it.
+    _, ellipse, north_arm, east_arm = group[:4]
+    assert abs(on_page(group.get("transform")) - at() * pixels_per_unit) < 0.1
+    rx, ry = float(ellipse.get("rx")), float(ellipse.get("ry"))
+    slack = 0.002 + 0.001 * total
+    assert abs(rx - radius * (total + difference) / 2) < slack
+    assert abs(ry - radius * (total - difference) / 2) < slack
+    turn = radians(numbers(ellipse.get("transform"))[0])
+    for arm, expected in ((north_arm, north), (east_arm, east)):
+        end = on_page(arm.get("d"))
+        assert abs(end - radius * expected) < slack
+        end *= complex(cos(turn), sin(turn))
+        assert abs(hypot(end.real / rx, end.imag / ry) - 1) < 0.01
+
+
+def check(name, pole, spacing):
+    command = [os.environ["PROGRAM"], name, f"--pole={pole[0]},{pole[1]}", f"--spacing={spacing}"]
+    svg = xml.fromstring(subprocess.run(command, check=True, capture_output=True).stdout)
+    for element in svg.iter():
+        for text in [element.text or "", *element.attrib.values()]:
+            assert not re.search(r"(?i)\b(nan|inf|infinity)\b", text), text
+
+    parts = {element.get("id"): element for element in svg.iter()}
+    measured, skipped = (
+        [[cell.text for cell in row] for row in parts[table].iterfind("{*}text")]
+        for table in ("measured", "skipped")
+    )
+    ellipses = list(parts["ellipses"])
+    drawn = [point_of(*group[0].text.split()) for group in ellipses]
+    assert drawn == [point_of(*row[1:3]) for row in measured]
+
+    reasons = {
+        (lat, lon): reason_to_skip(name, *oblique(pole, (lat, lon)))
+        for lat in range(90, -91, -1)
+        for lon in range(-179, 181)
+        if lat % spacing == 0 and lon % spacing == 0 and (abs(lat) < 90 or lon == 0)
+    }
+    assert drawn == [point for point, reason in reasons.items() if not reason]
+    assert [(point_of(*row[:2]), row[2]) for row in skipped] == [
+        (point, reason) for point, reason in reasons.items() if reason
+    ]
+
+    # The key's circle gives the size of the ellipses, and the outline's width that of the map.
+    radius = float(parts["key"][0].get("r"))
+    rim = {"orthographic": 0, "gnomonic": 25, "stereographic": -35}.get(name, -90)
+    rightmost = project(name, 0, pi) if name in WORLD else project(name, radians(rim), pi / 2)
+    pixels_per_unit = max(numbers(parts["outline"].get("d"))[::2]) / rightmost.real
+    for point, row, group in zip(drawn, measured, ellipses):
+        check_ellipse(name, pole, point, row, group, radius, pixels_per_unit)
+
+
+if __name__ == "__main__":
+    for name in [*WORLD, *AZIMUTHAL]:
+        for pole in [(90, 0), (-90, 0), (0, 0), (30, -150), (45, 180), (-33.9, 151.2)]:
+            for spacing in (15, 28):
+                print(name, pole, spacing)
+                check(name, pole, spacing)
