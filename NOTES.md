@@ -17,3 +17,17 @@
 5. The figures are right: an equal-area map shows an area scale of 1 everywhere, and a conformal
    map shows no angular error, in any aspect and however near a cut.
 6. Each ellipse shows the same distortion as its row in the table.
+
+## Other rules
+- The earth is a sphere, and a scale of 1 is the scale of the globe that the map is made from.
+- The grid starts from the equator and the prime meridian, and stays on the earth when the aspect
+  is oblique. It has the poles only if the spacing divides 90.
+- At a pole of the earth, the ellipse's arms are those of the prime meridian.
+- A rotated position is rounded to 1e-12°, so a point that near a cut counts as on it.
+- A point that has several reasons to be skipped gets the first of these: being on a pole, the
+  horizon or the point opposite the center; beyond the horizon; outside the frame; on the seam.
+- An undistorted ellipse's radius is a fifth of the spacing, and at most 6°. Ellipses are never
+  shrunk to fit, so one that outgrows the picture is cut off at its border.
+- Ellipses show their row numbers unless they're too small to, and each has its position as a tooltip.
+- Meridians and parallels are drawn at the least multiple of the spacing that's 10° or more.
+- A scale below 0.01, or of 1,000 or more, is written with an exponent, as in 1.800e8.
