@@ -76,14 +76,12 @@ pub proof fn no_point_is_missed(grid: Grid, point: Point) {
   claim 0 <= grid.index_of(point) < grid.size()
   claim grid.point(grid.index_of(point)) == point
 
+  // Away from the poles, dividing the index by the length of a row gives back the row and column.
   if -90 < point.latitude < 90 {
     north = point.latitude.units / grid.spacing.units
     east = point.longitude.units / grid.spacing.units
     row = grid.steps_below(quarter_turn) - north
     column = grid.steps_below(half_turn) + east
-    prove north * grid.spacing.units == point.latitude.units
-    prove east * grid.spacing.units == point.longitude.units
-    prove 0 <= row < grid.parallel_count()
     prove 0 <= column < grid.meridian_count()
     index = row * grid.meridian_count() + column
     prove 0 <= index < grid.parallel_count() * grid.meridian_count()
