@@ -1,4 +1,3 @@
-import arrays
 import ./aspect { north_pole }
 import ./grid { Latitude, Longitude }
 
@@ -41,15 +40,17 @@ test "a point just short of the one opposite the center has its large, finite sc
   expect (found.area_scale / 179_999_999.0).is_near(1.0, 1e-5)
 }
 
+fn largest_scale(projection: Projection, from_edge: F64) -> F64 {
+  place = Place { latitude: projection.lowest + from_edge, longitude: 40.0 }
+  jacobian = differences.jacobian(projection, place) else panic("there's room to measure")
+  max(jacobian.east.length(), jacobian.north.length())
+}
+
 // This checks that the formulas do what the table of projections says of them.
 test "the scale grows without bound toward just the edges that are called infinite" {
   projection = each(Projection.all)
-  [far, near] = arrays.map([1.0, 0.01], clearance => {
-    place = Place { latitude: projection.lowest + clearance, longitude: 40.0 }
-    jacobian = differences.jacobian(projection, place) else panic("there's room to measure")
-    max(jacobian.east.length(), jacobian.north.length())
-  })
-
+  far = largest_scale(projection, 1.0)
+  near = largest_scale(projection, 0.01)
   expect if projection.edge is :infinite { near > 4.0 * far } else { near < 1.1 * far }
 }
 
