@@ -47,5 +47,6 @@ Only tested:
 - Each grid point reaches the SVG once, as an ellipse with its row or as a skipped point.
 - The table and the ellipses agree with an independent model, for every projection in six aspects.
 - Up to the cuts, equal-area maps keep an area scale of 1, and the scales match the textbook's
-  formulas for the nine projections that have simple ones.
+  formulas for the nine projections that have simple ones. A point 0.01° or more from every cut is
+  never too near to measure.
 - Meridians and parallels break at the cuts, and a failed save leaves the old file.

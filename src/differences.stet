@@ -85,11 +85,14 @@ fn slope(projection: Projection, place: Place, axis: Axis, step: F64) -> Slope {
 }
 
 // The piece of the sphere that a projection draws without a break. It has no holes or dents, so the
-// straight way between two places in it can't meet a cut.
+// straight way between two places in it can't meet a cut. This doesn't use the table in
+// ./projections, so that a slip there can't move a cut here too.
 spec fn is_between_cuts(projection: Projection, place: Place) -> Bool {
-  match projection.family {
-    :world => -90.0 < place.latitude < 90.0 and -180.0 < place.longitude < 180.0
-    :azimuthal => projection.lowest < place.latitude < 180.0 - projection.lowest
+  match projection {
+    :orthographic | :gnomonic => 0.0 < place.latitude < 180.0
+    :azimuthal_equidistant | :azimuthal_equal_area | :stereographic =>
+      -90.0 < place.latitude < 270.0
+    else => -90.0 < place.latitude < 90.0 and -180.0 < place.longitude < 180.0
   }
 }
 
