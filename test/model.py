@@ -1,28 +1,30 @@
 #!/usr/bin/env python3
-"""Reads the built program's SVG as XML, and compares every point with a plain model.
+"""Compares every point in the built program's SVG with a plain model.
 
-The model has the textbook formulas and one fixed step, so it's only good away from the cuts. The
-aspects below put each grid point either exactly on a cut or well clear of it.
+The model has the textbook formulas and one fixed step. It works to 70 digits, so that the step can
+be far shorter than any point's distance from a cut.
 """
-import os
+import cmath
 import re
-import subprocess
-import xml.etree.ElementTree as xml
-from math import acos, asin, atan2, cos, degrees, hypot, log, pi, radians, sin, sqrt, tan
+from decimal import Decimal
+from functools import cache
 
-STEP = 1e-6
+from precise import acos, asin, atan2, cos, degrees, hypot, log, pi, radians, sin, sqrt, tan
+from svg_report import Report, numbers, point_of
+
+STEP = Decimal("1e-25")
 
 
 def mollweide(lat, lon):
-    low, high = -pi / 2, pi / 2
-    for _ in range(60):
-        t = (low + high) / 2
-        low, high = (t, high) if 2 * t + sin(2 * t) < pi * sin(lat) else (low, t)
+    t, change, target = lat, 1, pi * sin(lat)
+    while abs(change) > 1e-50:
+        change = (2 * t + sin(2 * t) - target) / (2 + 2 * cos(2 * t))
+        t -= change
     return sqrt(8) / pi * lon * cos(t), sqrt(2) * sin(t)
 
 
 def equal_earth(lat, lon):
-    a, b, c, d = 1.340264, -0.081106, 0.000893, 0.003796
+    a, b, c, d = map(Decimal, ("1.340264", "-0.081106", "0.000893", "0.003796"))
     t = asin(sqrt(3) / 2 * sin(lat))
     x = 2 * sqrt(3) * lon * cos(t) / (3 * (9 * d * t**8 + 7 * c * t**6 + 3 * b * t**2 + a))
     return x, d * t**9 + c * t**7 + b * t**3 + a * t
@@ -60,6 +62,7 @@ AZIMUTHAL = {
 }
 
 
+@cache
 def oblique(pole, point, east=0, north=0):
     """Returns the map's latitude and longitude in radians, a short step away from `point`."""
     tilt, lat, lon = radians(pole[0]), radians(point[0]), radians(point[1] - pole[1])
@@ -72,12 +75,13 @@ def oblique(pole, point, east=0, north=0):
 
 def project(name, lat, lon):
     if name in WORLD:
-        return complex(*WORLD[name](lat, lon))
-    return AZIMUTHAL[name](pi / 2 - lat) * complex(sin(lon), -cos(lon))
+        return WORLD[name](lat, lon)
+    radius = AZIMUTHAL[name](pi / 2 - lat)
+    return radius * sin(lon), -radius * cos(lon)
 
 
 def reason_to_skip(name, lat, lon):
-    lat, lon = round(degrees(lat), 10), round(degrees(lon), 10)
+    lat, lon = round(degrees(lat), 12), round(degrees(lon), 12)
     if name in WORLD:
         if abs(lat) == 90:
             is_corner = name in ("sinusoidal", "hammer")
@@ -96,63 +100,53 @@ def reason_to_skip(name, lat, lon):
     return None
 
 
-def numbers(text):
-    return [float(number) for number in re.findall(r"-?[\d.]+", text)]
-
-
 def on_page(text):
     """Returns the last pair of numbers as a position, with y upward."""
     x, y = numbers(text)[-2:]
     return complex(x, -y)
 
 
-def point_of(*texts):
-    return tuple(numbers(text)[0] * (-1 if text[-1] in "SW" else 1) for text in texts)
-
-
 def check_ellipse(name, pole, point, row, group, radius, pixels_per_unit):
-    def at(**step):
-        return project(name, *oblique(pole, point, **step))
+    x, y = project(name, *oblique(pole, point))
 
-    east = (at(east=STEP) - at(east=-STEP)) / (2 * STEP)
-    north = (at(north=STEP) - at(north=-STEP)) / (2 * STEP)
+    def slope(**step):
+        to_x, to_y = project(name, *oblique(pole, point, **step))
+        return (to_x - x) / STEP, (to_y - y) / STEP
+
+    east, north = slope(east=STEP), slope(north=STEP)
 
     # Snyder's equations 4-12 and 4-13 give the sum and the difference of the axes.
-    h, k, area = abs(north), abs(east), east.real * north.imag - east.imag * north.real
+    h, k, area = hypot(*north), hypot(*east), east[0] * north[1] - east[1] * north[0]
     total, difference = sqrt(h * h + k * k + 2 * area), sqrt(max(0, h * h + k * k - 2 * area))
-    for cell, scale in zip(row[3:6], (h, k, area)):
+    major, minor = float(total + difference) / 2, float(total - difference) / 2
+    angular_error = float(degrees(2 * asin(difference / total)))
+    for cell, scale in zip(row[3:6], map(float, (h, k, area))):
         last_digit = float("0.001" + cell[5:]) if "e" in cell else 0.001
         assert abs(float(cell) - scale) < 0.51 * last_digit, (cell, scale)
-    assert abs(numbers(row[6])[0] - degrees(2 * asin(difference / total))) < 0.0051, row
+    assert abs(numbers(row[6])[0] - angular_error) < 0.0051, row
 
     # The drawn ellipse has those axes, and the ends of both arms lie on it.
     _, ellipse, north_arm, east_arm = group[:4]
-    assert abs(on_page(group.get("transform")) - at() * pixels_per_unit) < 0.1
+    assert abs(on_page(group.get("transform")) - complex(x, y) * pixels_per_unit) < 0.1
     rx, ry = float(ellipse.get("rx")), float(ellipse.get("ry"))
-    slack = 0.002 + 0.001 * total
-    assert abs(rx - radius * (total + difference) / 2) < slack
-    assert abs(ry - radius * (total - difference) / 2) < slack
-    turn = radians(numbers(ellipse.get("transform"))[0])
-    for arm, expected in ((north_arm, north), (east_arm, east)):
-        end = on_page(arm.get("d"))
-        assert abs(end - radius * expected) < slack
-        end *= complex(cos(turn), sin(turn))
-        assert abs(hypot(end.real / rx, end.imag / ry) - 1) < 0.01
+    ends = on_page(north_arm.get("d")), on_page(east_arm.get("d"))
+    for found, expected in zip((rx, ry, *ends), (major, minor, complex(*north), complex(*east))):
+        assert abs(found - radius * expected) < 0.002 + 0.001 * abs(expected), (found, row)
+    turn = cmath.rect(1, numbers(ellipse.get("transform"))[0] * cmath.pi / 180)
+    for end in ends:
+        end *= turn
+        assert abs(abs(complex(end.real / rx, end.imag / ry)) - 1) < 0.01, row
 
 
 def check(name, pole, spacing):
-    command = [os.environ["PROGRAM"], name, f"--pole={pole[0]},{pole[1]}", f"--spacing={spacing}"]
-    svg = xml.fromstring(subprocess.run(command, check=True, capture_output=True).stdout)
-    for element in svg.iter():
+    report = Report(name, pole, spacing)
+    pole = tuple(map(Decimal, pole.split(",")))
+    for element in report.svg.iter():
         for text in [element.text or "", *element.attrib.values()]:
             assert not re.search(r"(?i)\b(nan|inf|infinity)\b", text), text
 
-    parts = {element.get("id"): element for element in svg.iter()}
-    measured, skipped = (
-        [[cell.text for cell in row] for row in parts[table].iterfind("{*}text")]
-        for table in ("measured", "skipped")
-    )
-    ellipses = list(parts["ellipses"])
+    parts, ellipses = report.parts, report.ellipses
+    measured, skipped = report.measured, report.skipped
     drawn = [point_of(*group[0].text.split()) for group in ellipses]
     assert drawn == [point_of(*row[1:3]) for row in measured]
 
@@ -170,15 +164,16 @@ def check(name, pole, spacing):
     # The key's circle gives the size of the ellipses, and the outline's width that of the map.
     radius = float(parts["key"][0].get("r"))
     rim = {"orthographic": 0, "gnomonic": 25, "stereographic": -35}.get(name, -90)
-    rightmost = project(name, 0, pi) if name in WORLD else project(name, radians(rim), pi / 2)
-    pixels_per_unit = max(numbers(parts["outline"].get("d"))[::2]) / rightmost.real
+    rightmost = (radians(0), pi) if name in WORLD else (radians(rim), pi / 2)
+    half_width = float(project(name, *rightmost)[0])
+    pixels_per_unit = max(numbers(parts["outline"].get("d"))[::2]) / half_width
     for point, row, group in zip(drawn, measured, ellipses):
         check_ellipse(name, pole, point, row, group, radius, pixels_per_unit)
 
 
 if __name__ == "__main__":
     for name in [*WORLD, *AZIMUTHAL]:
-        for pole in [(90, 0), (-90, 0), (0, 0), (30, -150), (45, 180), (-33.9, 151.2)]:
+        for pole in ["90,0", "-90,0", "0,0", "30,-150", "45,180", "-33.9,151.2"]:
             for spacing in (15, 28):
                 print(name, pole, spacing)
                 check(name, pole, spacing)
