@@ -1,7 +1,7 @@
 // Turns the earth so that a chosen point becomes the map's north pole.
 import vectors { vec2, vec3 }
 import extra/space { direction_from_degrees }
-import ./grid { Point }
+import ./grid { Degrees, Point }
 import ./projections { Place, Vec2 }
 
 type Vec3 = vectors.Vec3<F64>
@@ -21,24 +21,50 @@ pub fn Aspect.new(pole: Point) -> Aspect {
 }
 
 pub fn Aspect.place(self, point: Point) -> Place {
-  up = @tilt.apply(up_at(@before_tilt(point)))
+  up = @turned(point)
   Place { latitude: degrees_of(vec2(up.xy().length(), up.z)), longitude: degrees_of(up.xy()) }
 }
 
 // Returns the earth's east at `point`, as a unit vector whose x is the map's own east there and
 // whose y is the map's own north.
-pub fn Aspect.true_east(self, point: Point) -> Vec2 {
-  east = @tilt.apply(east_at(@before_tilt(point)))
-  place = @place(point)
-  map_east = east_at(place)
+pub fn Aspect.true_east(self, point: Point, place: Place) -> Vec2 {
+  proved require identical(place, @place(point))
+
+  east = @tilt.apply(east_at(F64(point.longitude - @pole.longitude)))
+  map_east = east_at(place.longitude)
   map_north = up_at(place).cross(map_east)
   vec2(east.dot(map_east), east.dot(map_north))
 }
 
-// The longitudes are subtracted as decimals, so a point on the seam gets a y of exactly 0, which
-// the tilt about the y axis keeps.
-fn Aspect.before_tilt(self, point: Point) -> Place {
-  Place { latitude: F64(point.latitude), longitude: F64(point.longitude - @pole.longitude) }
+// Returns the point as a unit vector whose z is toward the map's pole. Beside that pole or the
+// point opposite it, x and y are tiny, and the map multiplies any error in their direction by its
+// huge scale there. So the work starts from the nearer of the two, and keeps all of their digits.
+fn Aspect.turned(self, point: Point) -> Vec3 {
+  east = point.longitude - @pole.longitude
+  half_turns = east.div(180, :half_even).to_int(:half_even)
+  rest = east - Degrees(180) * half_turns
+  if half_turns % 2 == 0 { return @reach(point.latitude, rest) }
+
+  // Negating would make a y of -0, and draw a meridian that's on the seam down the western edge.
+  vec3(0.0, 0.0, 0.0) - @reach(-point.latitude, rest)
+}
+
+// Goes from the pole along its meridian to `latitude`, and then by a chord of that parallel to
+// `east` degrees from it. With no chord, y is exactly 0, so a point on the seam stays on it.
+fn Aspect.reach(self, latitude: Degrees, east: Degrees) -> Vec3 {
+  down = exact_direction(@pole.latitude - latitude)
+  half = direction_from_degrees(F64(east) / 2.0)
+  chord = vec3(-half.y, half.x, 0.0) * (2.0 * exact_direction(latitude).x * half.y)
+  vec3(down.y, 0.0, down.x) + @tilt.apply(chord)
+}
+
+// Takes off the quarter turns as decimals, since a float near 90 or 180 has lost the digits of
+// what's left.
+fn exact_direction(angle: Degrees) -> Vec2 {
+  quarters = angle.div(90, :half_even).to_int(:half_even)
+  var direction = direction_from_degrees(F64(angle - Degrees(90) * quarters))
+  for _ in 0..quarters.floor_mod(4) { direction = direction.perpendicular() }
+  direction
 }
 
 fn up_at(place: Place) -> Vec3 {
@@ -46,8 +72,8 @@ fn up_at(place: Place) -> Vec3 {
   Vec3.of(direction_from_degrees(place.longitude) * latitude.x, latitude.y)
 }
 
-fn east_at(place: Place) -> Vec3 {
-  Vec3.of(direction_from_degrees(place.longitude).perpendicular(), 0.0)
+fn east_at(longitude: F64) -> Vec3 {
+  Vec3.of(direction_from_degrees(longitude).perpendicular(), 0.0)
 }
 
 fn degrees_of(direction: Vec2) -> F64 {

@@ -17,7 +17,7 @@ test "the normal aspect moves nothing" (point: Point) {
     // 180°E and 180°W are one meridian.
     expect place.longitude == F64(point.longitude)
       or (point.longitude.abs() == 180 and place.longitude.abs() == 180.0)
-    expect (aspect.true_east(point) - vec2(1.0, 0.0)).length() < 1e-12
+    expect (aspect.true_east(point, place) - vec2(1.0, 0.0)).length() < 1e-12
   }
 }
 
@@ -43,8 +43,9 @@ test "true east is a unit vector, even at a pole of the earth or the map" (
   pole: Point,
   point: Point,
 ) {
+  aspect = Aspect(pole)
   for tried in [point, pole, opposite(pole), north_pole] {
-    expect Aspect(pole).true_east(tried).length().is_near(1.0, 1e-12)
+    expect aspect.true_east(tried, aspect.place(tried)).length().is_near(1.0, 1e-12)
   }
 }
 
@@ -52,5 +53,5 @@ test "in the transverse aspect, the equator runs along the map's meridians" {
   aspect = Aspect(at(0, 0))
   expect aspect.place(at(-90, 0)) == Place { latitude: 0.0, longitude: 0.0 }
   expect aspect.place(at(0, 30)) == Place { latitude: 60.0, longitude: 90.0 }
-  expect (aspect.true_east(at(0, 30)) - vec2(0.0, -1.0)).length() < 1e-12
+  expect (aspect.true_east(at(0, 30), aspect.place(at(0, 30))) - vec2(0.0, -1.0)).length() < 1e-12
 }

@@ -35,7 +35,7 @@ pub fn survey(projection: Projection, aspect: Aspect, point: Point) -> Outcome {
   place = aspect.place(point)
   if reason_to_skip(projection, place) is some(reason) { return :skipped(reason) }
   jacobian = differences.jacobian(projection, place) else return :skipped(:too_near)
-  :drawn(projection.project(place), Indicatrix(jacobian, aspect.true_east(point)))
+  :drawn(projection.project(place), Indicatrix(jacobian, aspect.true_east(point, place)))
 }
 
 // This goes only by where the place is. No derivative has a say in it.

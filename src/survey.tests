@@ -1,5 +1,6 @@
+import math { pi }
 import ./aspect { north_pole }
-import ./grid { Latitude, Longitude }
+import ./grid { Degrees, Latitude, Longitude }
 
 fn at(latitude: Latitude, longitude: Longitude) -> Point { Point { latitude, longitude } }
 
@@ -38,6 +39,40 @@ test "a point a millionth of a degree from the seam is like its neighbor" {
 test "a point just short of the one opposite the center has its large, finite scale" {
   found = ellipse(:azimuthal_equidistant, at(30, 30), at(-30.000001, -150))
   expect (found.area_scale / 179_999_999.0).is_near(1.0, 1e-5)
+}
+
+test "beside an oblique pole, the scale along the earth's parallel is the model's" {
+  world = ellipse(:equirectangular, at(45, -135.000001), at(45, -135))
+  expect world.east.length().is_near(1.118034, 1e-6)
+  azimuthal = ellipse(:azimuthal_equidistant, at(45, -135.000001), at(-45, 45))
+  expect azimuthal.east.length().is_near(1.862096, 1e-6)
+}
+
+type MidLatitude = Latitude where -80 <= it <= 80
+type Millionths = Int where 1 <= it <= 1000
+
+// A parallel curves away from the great circle to the pole by half the turn times the sine of its
+// latitude. The map multiplies that tiny angle by its huge scale around the pole, and what's left
+// doesn't depend on the turn.
+test "just east or west of an oblique pole, or of the point opposite, the arms have their limits" (
+  latitude: MidLatitude,
+  longitude: Longitude,
+  millionths: Millionths,
+) {
+  step = Degrees.units(millionths)
+  beside = if longitude > 0 { longitude - step } else { longitude + step }
+  opposite = at(-latitude, if beside > 0 { beside - 180 } else { beside + 180 })
+  angle = F64(latitude).to_radians()
+  distance = F64(step).to_radians() * angle.cos()
+  for (projection, point, stretch) in [
+    (Projection.equirectangular, at(latitude, beside), 1.0),
+    (Projection.equirectangular, opposite, 1.0),
+    (Projection.azimuthal_equidistant, opposite, pi),
+  ] {
+    found = ellipse(projection, at(latitude, longitude), point)
+    expect (found.east.length() / 1.0.hypot(stretch * angle.tan() / 2.0)).is_near(1.0, 2e-5)
+    expect (found.north.length() * distance / stretch).is_near(1.0, 2e-5)
+  }
 }
 
 fn largest_scale(projection: Projection, from_edge: F64) -> F64 {

@@ -13,6 +13,7 @@ from precise import acos, asin, atan2, cos, degrees, hypot, log, pi, radians, si
 from svg_report import Report, numbers, point_of
 
 STEP = Decimal("1e-25")
+TOO_NEAR = "too near the edge to measure"
 
 
 def mollweide(lat, lon):
@@ -100,13 +101,21 @@ def reason_to_skip(name, lat, lon):
     return None
 
 
+def clearance(name, lat, lon):
+    """Returns the degrees of the map's latitude or longitude that lie between a place and a cut."""
+    lat, lon = round(degrees(lat), 12), round(degrees(lon), 12)
+    if name in WORLD:
+        return min(90 - abs(lat), 180 - abs(lon))
+    return lat if name in ("orthographic", "gnomonic") else 90 + lat
+
+
 def on_page(text):
     """Returns the last pair of numbers as a position, with y upward."""
     x, y = numbers(text)[-2:]
     return complex(x, -y)
 
 
-def check_ellipse(name, pole, point, row, group, radius, pixels_per_unit):
+def check_ellipse(name, pole, point, row, group, radius, pixels_per_unit, is_near_cut):
     x, y = project(name, *oblique(pole, point))
 
     def slope(**step):
@@ -120,9 +129,12 @@ def check_ellipse(name, pole, point, row, group, radius, pixels_per_unit):
     total, difference = sqrt(h * h + k * k + 2 * area), sqrt(max(0, h * h + k * k - 2 * area))
     major, minor = float(total + difference) / 2, float(total - difference) / 2
     angular_error = float(degrees(2 * asin(difference / total)))
+
+    # Near a cut, a step is a fair share of the way there, which may tip a scale's last digit.
+    leeway = 2e-5 if is_near_cut else 0
     for cell, scale in zip(row[3:6], map(float, (h, k, area))):
         last_digit = float("0.001" + cell[5:]) if "e" in cell else 0.001
-        assert abs(float(cell) - scale) < 0.51 * last_digit, (cell, scale)
+        assert abs(float(cell) - scale) < 0.51 * last_digit + leeway * scale, (scale, row)
     assert abs(numbers(row[6])[0] - angular_error) < 0.0051, row
 
     # The drawn ellipse has those axes, and the ends of both arms lie on it.
@@ -131,14 +143,21 @@ def check_ellipse(name, pole, point, row, group, radius, pixels_per_unit):
     rx, ry = float(ellipse.get("rx")), float(ellipse.get("ry"))
     ends = on_page(north_arm.get("d")), on_page(east_arm.get("d"))
     for found, expected in zip((rx, ry, *ends), (major, minor, complex(*north), complex(*east))):
-        assert abs(found - radius * expected) < 0.002 + 0.001 * abs(expected), (found, row)
+        assert abs(found - radius * expected) < 0.002 + (0.001 + leeway * radius) * abs(expected), row
     turn = cmath.rect(1, numbers(ellipse.get("transform"))[0] * cmath.pi / 180)
     for end in ends:
         end *= turn
-        assert abs(abs(complex(end.real / rx, end.imag / ry)) - 1) < 0.01, row
+        if is_near_cut:
+            # The turn is written to 0.001°, which at the far end of a needle is more than its width.
+            width = ry * max(0, 1 - (end.real / rx) ** 2) ** 0.5
+            assert abs(end.imag) < width + 0.01 * ry + 0.002 + 1e-5 * abs(end), row
+        else:
+            assert abs(abs(complex(end.real / rx, end.imag / ry)) - 1) < 0.01, row
 
 
-def check(name, pole, spacing):
+def check(name, pole, spacing, near=0):
+    """A point that's within `near` degrees of a cut is given a little more room."""
+    print(name, pole, spacing)
     report = Report(name, pole, spacing)
     pole = tuple(map(Decimal, pole.split(",")))
     for element in report.svg.iter():
@@ -156,6 +175,11 @@ def check(name, pole, spacing):
         for lon in range(-179, 181)
         if lat % spacing == 0 and lon % spacing == 0 and (abs(lat) < 90 or lon == 0)
     }
+    for row in skipped:
+        point = point_of(*row[:2])
+        if row[2] == TOO_NEAR and not reasons[point]:
+            assert clearance(name, *oblique(pole, point)) < Decimal("0.01"), row
+            reasons[point] = TOO_NEAR
     assert drawn == [point for point, reason in reasons.items() if not reason]
     assert [(point_of(*row[:2]), row[2]) for row in skipped] == [
         (point, reason) for point, reason in reasons.items() if reason
@@ -168,12 +192,29 @@ def check(name, pole, spacing):
     half_width = float(project(name, *rightmost)[0])
     pixels_per_unit = max(numbers(parts["outline"].get("d"))[::2]) / half_width
     for point, row, group in zip(drawn, measured, ellipses):
-        check_ellipse(name, pole, point, row, group, radius, pixels_per_unit)
+        is_near_cut = clearance(name, *oblique(pole, point)) < near
+        check_ellipse(name, pole, point, row, group, radius, pixels_per_unit, is_near_cut)
+    return drawn
+
+
+def check_beside_cuts(name, point, opposite, spacing):
+    """Puts the pole just beside a grid point, which puts others just beside the rest of the cuts."""
+    for nudge in map(Decimal, ("0.000001", "0.000007", "0.0001", "0.003", "0.02", "0.15")):
+        for north, east in ((0, -1), (1, 0), (-1, -1)):
+            pole = f"{point[0] + north * nudge},{point[1] + east * nudge}"
+            drawn = check(name, pole, spacing, near=1)
+
+            # These maps keep their height up to the edge, so there's always enough to measure.
+            # With the pole due north of the point, the opposite one is on the seam.
+            if name in ("equirectangular", "winkel-tripel", "azimuthal-equidistant"):
+                assert point in drawn and (opposite in drawn or east == 0)
 
 
 if __name__ == "__main__":
     for name in [*WORLD, *AZIMUTHAL]:
         for pole in ["90,0", "-90,0", "0,0", "30,-150", "45,180", "-33.9,151.2"]:
             for spacing in (15, 28):
-                print(name, pole, spacing)
                 check(name, pole, spacing)
+        check_beside_cuts(name, (45, -135), (-45, 45), 45)
+        check_beside_cuts(name, (-60, 180), (60, 0), 60)
+        check_beside_cuts(name, (0, 0), (0, 180), 90)
