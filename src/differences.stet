@@ -15,6 +15,9 @@ const least_clearance = 1e-7
 // The share of the area scale that rounding may spoil before a measurement is given up.
 const tolerance = 2e-5
 
+// In degrees. This far from every cut, a step is long enough that rounding stays well within that.
+const ample_clearance = 0.0099
+
 // Where a short step east and a short step north go on the map, for each unit of their length.
 pub data Jacobian { east: Vec2, north: Vec2 }
 
@@ -26,12 +29,16 @@ pub fn Jacobian.apply(self, step: Vec2) -> Vec2 { @east * step.x + @north * step
 pub fn jacobian(projection: Projection, place: Place) -> Jacobian? {
   require place.latitude.abs() <= 90.0, place.longitude.abs() <= 180.0
 
-  (latitude_step, longitude_step) = match projection.family {
-    :world =>
-      (try step_within(90.0 - place.latitude.abs()), try step_within(180.0 - place.longitude.abs()))
-    :azimuthal => (try step_within(place.latitude - projection.lowest), widest_step)
+  claim if is_clear_of_cuts(projection, place) { result is not none }
+
+  // An azimuthal map has no seam, so a step can go any distance along a parallel.
+  (to_edge, to_seam) = match projection.family {
+    :world => (90.0 - place.latitude.abs(), 180.0 - place.longitude.abs())
+    :azimuthal => (place.latitude - projection.lowest, 180.0)
   }
 
+  latitude_step = try step_within(to_edge)
+  longitude_step = try step_within(to_seam)
   north = slope(projection, place, :latitude, latitude_step)
   east = if place.latitude == 90.0 {
     // An azimuthal map's center has no parallel, so east is down the meridian a quarter turn on.
@@ -44,7 +51,9 @@ pub fn jacobian(projection: Projection, place: Place) -> Jacobian? {
 
   found = Jacobian { east: east.value, north: north.value }
   noise = east.noise * north.value.length() + north.noise * east.value.length()
-  if noise <= tolerance * found.area_scale() { found } else { none }
+  if noise <= tolerance * found.area_scale() { return found }
+  if min(to_edge, to_seam) >= ample_clearance { panic("rounding only matters near a cut") }
+  none
 }
 
 fn step_within(clearance: F64) -> F64? {
@@ -87,12 +96,21 @@ fn slope(projection: Projection, place: Place, axis: Axis, step: F64) -> Slope {
 // The piece of the sphere that a projection draws without a break. It has no holes or dents, so the
 // straight way between two places in it can't meet a cut. This doesn't use the table in
 // ./projections, so that a slip there can't move a cut here too.
-spec fn is_between_cuts(projection: Projection, place: Place) -> Bool {
+pub spec fn is_between_cuts(projection: Projection, place: Place) -> Bool {
   match projection {
     :orthographic | :gnomonic => 0.0 < place.latitude < 180.0
     :azimuthal_equidistant | :azimuthal_equal_area | :stereographic =>
       -90.0 < place.latitude < 270.0
     else => -90.0 < place.latitude < 90.0 and -180.0 < place.longitude < 180.0
+  }
+}
+
+// Whether a place is on the map's side of every cut, by 0.01° or more.
+pub spec fn is_clear_of_cuts(projection: Projection, place: Place) -> Bool {
+  match projection {
+    :orthographic | :gnomonic => place.latitude >= 0.01
+    :azimuthal_equidistant | :azimuthal_equal_area | :stereographic => place.latitude >= -89.99
+    else => place.latitude.abs() <= 89.99 and place.longitude.abs() <= 179.99
   }
 }
 

@@ -59,6 +59,25 @@ test "the scales stay right all the way up to the seam and the edges" {
   }
 }
 
+// Past `ample_clearance`, a spoiled measurement would stop the program. This is where it's nearest.
+test "every place along the border of the ample clearance can be measured" {
+  projection = each(Projection.all)
+  lowest = projection.lowest + ample_clearance
+  for step in 0..=360 {
+    share = F64(step) / 360.0
+    along_seam = Place {
+      latitude: lowest + share * (90.0 - ample_clearance - lowest),
+      longitude: 180.0 - ample_clearance,
+    }
+
+    along_edge = Place { latitude: lowest, longitude: share * (180.0 - ample_clearance) }
+    for place in [along_seam, along_edge] {
+      if projection.is_in_frame(place) { expect jacobian(projection, place) is not none }
+      check(projection, place, ample_clearance)
+    }
+  }
+}
+
 test "an azimuthal map is true at its center, and has no seam" (longitude: i8) {
   projection = each(Projection.all.filter(each_one => each_one.family is :azimuthal))
   check(projection, Place { latitude: 90.0, longitude: F64(longitude) }, 90.0)
