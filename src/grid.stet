@@ -56,7 +56,7 @@ fn Grid.crossing(self, index: Int) -> Point {
   Point { latitude: @spacing * steps_north, longitude: @spacing * steps_east }
 }
 
-spec fn Grid.index_of(self, point: Point) -> Int {
+pub spec fn Grid.index_of(self, point: Point) -> Int {
   row = @steps_below(quarter_turn) - point.latitude.units / @spacing.units
   column = @steps_below(half_turn) + point.longitude.units / @spacing.units
   if point.latitude == 90 { return 0 }

@@ -57,6 +57,12 @@ pub fn Panel.is_numbered(self) -> Bool { @radius >= least_numbered_radius }
 
 // Draws the panel with its top at `top`. An inner <svg> cuts off ellipses that outgrow the panel.
 pub fn Panel.draw<E>(self, study: Study, top: Int, emit: fn(Html) fails E) {
+  claim before write_ellipse(drawn, _, _) {
+    study.is_nth_drawn(drawn, write_ellipse.calls.size + 1)
+  }
+
+  claim if succeeds { write_ellipse.calls.size == study.drawn_count() }
+
   border = @path(lines.outline(study.projection))
   longest = longest_straight / @pixels_per_unit
   graticule = lines.graticule(study.projection, Aspect(study.pole), study.grid.spacing, longest)
@@ -67,8 +73,12 @@ pub fn Panel.draw<E>(self, study: Study, top: Int, emit: fn(Html) fails E) {
     <path id="graticule" d="{graticule.map(line => @path(line)).join("")}" fill="none" stroke="#8fa3b8" stroke-width="0.6"/>
     <g id="ellipses" stroke="#22303f" stroke-width="{figures.radius(min(@radius / 16.0, 0.8))}" text-anchor="middle">
     """)
-  study.each_drawn(drawn => emit(@ellipse(drawn)))
+  _ = study.each_drawn(drawn => write_ellipse(drawn, self, emit))
   emit("</g></g></svg>")
+}
+
+fn write_ellipse<E>(drawn: Drawn, panel: Panel, emit: fn(Html) fails E) {
+  emit(panel.ellipse(drawn))
 }
 
 fn Panel.path(self, line: Line) -> Text {

@@ -13,6 +13,26 @@ const key_height = 110
 
 // Passes the SVG to `emit` a piece at a time.
 pub fn write<E>(study: Study, emit: fn(Html) fails E) {
+  // Every grid point appears exactly once, as an ellipse with its row or as a skipped point. An
+  // ellipse and its row are made from the same figures.
+  claim before map.write_ellipse(drawn, _, _) {
+    study.is_nth_drawn(drawn, map.write_ellipse.calls.size + 1)
+  }
+
+  claim before tables.write_measured_row(drawn, _, _) {
+    study.is_nth_drawn(drawn, tables.write_measured_row.calls.size + 1)
+  }
+
+  claim before tables.write_skipped_row(skipped, _, _) {
+    study.is_nth_skipped(skipped, tables.write_skipped_row.calls.size + 1)
+  }
+
+  claim if succeeds {
+    map.write_ellipse.calls.size == study.drawn_count()
+      and tables.write_measured_row.calls.size == study.drawn_count()
+      and tables.write_skipped_row.calls.size == study.skipped_count()
+  }
+
   panel = Panel(study)
   drawn_count = study.count_drawn()
   skipped_count = study.grid.size() - drawn_count

@@ -1,7 +1,7 @@
 // Writes the table of measured points and the list of skipped ones.
 import markup
 import ./figures
-import ./study { Study }
+import ./study { Drawn, Skipped, Study }
 
 // In pixels.
 const row_height = 15
@@ -63,6 +63,12 @@ pub fn Layout.right(self) -> Int { @block_left(max(1, @block_count())) }
 pub fn Layout.bottom(self) -> Int { @row_top(@block_rows) }
 
 pub fn write_measured<E>(study: Study, layout: Layout, emit: fn(Html) fails E) {
+  claim before write_measured_row(drawn, _, _) {
+    study.is_nth_drawn(drawn, write_measured_row.calls.size + 1)
+  }
+
+  claim if succeeds { write_measured_row.calls.size == study.drawn_count() }
+
   emit(
     layout.heading(
       "Distortion at {layout.row_count.with_noun("point", "points")}",
@@ -70,34 +76,42 @@ pub fn write_measured<E>(study: Study, layout: Layout, emit: fn(Html) fails E) {
     )
   )
   emit("<g id=\"measured\" font-size=\"11\">")
-  study.each_drawn(drawn => {
-    shape = drawn.indicatrix
-    emit(layout.row(drawn.number - 1, measured_columns, [
-      "{drawn.number}",
-      figures.latitude(drawn.point),
-      figures.longitude(drawn.point),
-      figures.scale(shape.north.length()),
-      figures.scale(shape.east.length()),
-      figures.scale(shape.area_scale),
-      "{figures.angle(shape.angular_error)}°",
-    ]))
-  })
-
+  _ = study.each_drawn(drawn => write_measured_row(drawn, layout, emit))
   emit("</g>")
 }
 
+fn write_measured_row<E>(drawn: Drawn, layout: Layout, emit: fn(Html) fails E) {
+  shape = drawn.indicatrix
+  emit(layout.row(drawn.number - 1, measured_columns, [
+    "{drawn.number}",
+    figures.latitude(drawn.point),
+    figures.longitude(drawn.point),
+    figures.scale(shape.north.length()),
+    figures.scale(shape.east.length()),
+    figures.scale(shape.area_scale),
+    "{figures.angle(shape.angular_error)}°",
+  ]))
+}
+
 pub fn write_skipped<E>(study: Study, layout: Layout, emit: fn(Html) fails E) {
+  claim before write_skipped_row(skipped, _, _) {
+    study.is_nth_skipped(skipped, write_skipped_row.calls.size + 1)
+  }
+
+  claim if succeeds { write_skipped_row.calls.size == study.skipped_count() }
+
   emit(layout.heading("{layout.row_count.with_noun("point", "points")} skipped", skipped_columns))
   emit("<g id=\"skipped\" font-size=\"11\">")
-  study.each_skipped(skipped => {
-    emit(layout.row(skipped.number - 1, skipped_columns, [
-      figures.latitude(skipped.point),
-      figures.longitude(skipped.point),
-      skipped.reason.explanation,
-    ]))
-  })
-
+  _ = study.each_skipped(skipped => write_skipped_row(skipped, layout, emit))
   emit("</g>")
+}
+
+fn write_skipped_row<E>(skipped: Skipped, layout: Layout, emit: fn(Html) fails E) {
+  emit(layout.row(skipped.number - 1, skipped_columns, [
+    figures.latitude(skipped.point),
+    figures.longitude(skipped.point),
+    skipped.reason.explanation,
+  ]))
 }
 
 // The title, and the column headers over each block.
