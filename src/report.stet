@@ -1,15 +1,47 @@
 // Lays out the page: the map with its key and the skipped points below it, and the table beside it.
 import markup
+import ./area { Area }
 import ./aspect { north_pole }
 import ./figures
 import ./map { Band, Panel }
 import ./study { Study }
-import ./tables
+import ./tables { Layout }
 
 // In pixels.
 const margin = 40
 const heading_height = 84
 const key_height = 110
+
+type Page { width: Int, height: Int, key_top: Int, measured: Layout, skipped: Layout }
+
+spec fn Page.contains(self, part: Area) -> Bool {
+  Area { left: 0, top: 0, right: @width, bottom: @height }.contains(part)
+}
+
+// The heading, the map and the key.
+spec fn Page.picture(self) -> Area {
+  Area { left: 0, top: 0, right: map.width, bottom: @key_top + key_height }
+}
+
+fn Page.new(map_height: Int, drawn_count: Int, skipped_count: Int) -> Page {
+  require map_height >= 0, drawn_count >= 0, skipped_count >= 0
+
+  // The picture and both tables are on the page, and none covers another.
+  claim result.key_top >= heading_height + map_height and result.contains(result.picture())
+  claim result.contains(result.measured.area()) and result.contains(result.skipped.area())
+  claim result.measured.area().is_apart_from(result.picture())
+  claim result.skipped.area().is_apart_from(result.picture())
+  claim result.measured.area().is_apart_from(result.skipped.area())
+
+  claim result.measured.row_count == drawn_count and result.skipped.row_count == skipped_count
+
+  key_top = heading_height + map_height
+  skipped = tables.skipped_layout(skipped_count, margin, key_top + key_height)
+  measured =
+    tables.measured_layout(drawn_count, map.width + margin / 2, margin, skipped.area().bottom)
+  height = max(measured.area().bottom, skipped.area().bottom) + margin
+  Page { width: measured.area().right, height, key_top, measured, skipped }
+}
 
 // Passes the SVG to `emit` a piece at a time.
 pub fn write<E>(study: Study, emit: fn(Html) fails E) {
@@ -36,11 +68,8 @@ pub fn write<E>(study: Study, emit: fn(Html) fails E) {
   panel = Panel(study)
   drawn_count = study.count_drawn()
   skipped_count = study.grid.size() - drawn_count
-  key_top = heading_height + panel.height
-  skipped = tables.skipped_layout(skipped_count, margin, key_top + key_height)
-  measured = tables.measured_layout(drawn_count, map.width + margin / 2, margin, skipped.bottom())
-  width = measured.right()
-  height = max(measured.bottom(), skipped.bottom()) + margin
+  Page { width, height, key_top, measured, skipped } =
+    Page(panel.height, drawn_count, skipped_count)
   emit("""
     <svg xmlns="http://www.w3.org/2000/svg" width="{width}" height="{height}" viewBox="0 0 {width} {height}" font-family="Helvetica, Arial, sans-serif" font-size="12" fill="#22303f">
     <title>Distortion of the {study.projection.title} projection</title>

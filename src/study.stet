@@ -123,5 +123,7 @@ pub fn Study.each_skipped<E>(self, handle: fn(Skipped) fails E) -> Int {
 }
 
 pub fn Study.count_drawn(self) -> Int {
+  claim result == @drawn_count()
+
   @each_drawn(_ => {})
 }

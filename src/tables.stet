@@ -1,5 +1,6 @@
 // Writes the table of measured points and the list of skipped ones.
 import markup
+import ./area { Area }
 import ./figures
 import ./study { Drawn, Skipped, Study }
 
@@ -33,7 +34,14 @@ const skipped_columns: List<Column> = [
 ]
 
 // Where a table goes. Its rows run down one block and then down the next, as in a newspaper.
-pub type Layout { left: Int, top: Int, row_count: Int, block_rows: Int, block_width: Int }
+pub type Layout {
+  left: Int,
+  top: Int,
+  pub readonly row_count: Int,
+  block_rows: Int,
+  block_width: Int,
+}
+  claim @block_rows >= 1 and @block_width >= 1
 
 // A long table grows both ways, so that the page keeps a shape that can be printed. It may
 // always reach down to `bottom`, since the page is that long anyway.
@@ -57,12 +65,36 @@ fn Layout.block_left(self, block: Int) -> Int { @left + block * (@block_width + 
 
 fn Layout.row_top(self, row: Int) -> Int { @top + title_height + header_height + row * row_height }
 
-// This includes a gutter after the last block.
-pub fn Layout.right(self) -> Int { @block_left(max(1, @block_count())) }
+// The whole table with its heading, and a gutter after the last block.
+pub fn Layout.area(self) -> Area {
+  Area {
+    left: @left,
+    top: @top,
+    right: @block_left(max(1, @block_count())),
+    bottom: @row_top(@block_rows),
+  }
+}
 
-pub fn Layout.bottom(self) -> Int { @row_top(@block_rows) }
+fn Layout.row_area(self, index: Int) -> Area {
+  require 0 <= index < @row_count
+
+  claim @area().contains(result)
+  claim result.right - result.left == @block_width and result.bottom - result.top == row_height
+
+  left = @block_left(index / @block_rows)
+  top = @row_top(index % @block_rows)
+  Area { left, top, right: left + @block_width, bottom: top + row_height }
+}
+
+pub proof fn no_rows_overlap(layout: Layout, first: Int, second: Int) {
+  require 0 <= first < second < layout.row_count
+
+  claim layout.row_area(first).is_apart_from(layout.row_area(second))
+}
 
 pub fn write_measured<E>(study: Study, layout: Layout, emit: fn(Html) fails E) {
+  proved require layout.row_count == study.drawn_count()
+
   claim before write_measured_row(drawn, _, _) {
     study.is_nth_drawn(drawn, write_measured_row.calls.size + 1)
   }
@@ -94,6 +126,8 @@ fn write_measured_row<E>(drawn: Drawn, layout: Layout, emit: fn(Html) fails E) {
 }
 
 pub fn write_skipped<E>(study: Study, layout: Layout, emit: fn(Html) fails E) {
+  proved require layout.row_count == study.skipped_count()
+
   claim before write_skipped_row(skipped, _, _) {
     study.is_nth_skipped(skipped, write_skipped_row.calls.size + 1)
   }
@@ -130,11 +164,9 @@ fn Layout.heading(self, title: Str, columns: [Column]) -> Html {
 }
 
 fn Layout.row(self, index: Int, columns: [Column], cells: [Text]) -> Html {
-  left = @block_left(index / @block_rows)
-  row = index % @block_rows
-  top = @row_top(row)
-  text = line_of_cells(left, top + row_height - 4, columns, cells)
-  if row % 2 == 0 { return text }
+  Area { left, top, bottom, .. } = @row_area(index)
+  text = line_of_cells(left, bottom - 4, columns, cells)
+  if index % @block_rows % 2 == 0 { return text }
   "<rect x=\"{left}\" y=\"{top}\" width=\"{@block_width}\" height=\"{row_height}\" fill=\"#f2f6fa\"/>{text}"
 }
 

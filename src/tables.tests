@@ -3,7 +3,7 @@ type RowCount = Int where 0 <= it <= 10_000_000
 test "every row has a place of its own on the page" (count: RowCount, bottom: u16) {
   for layout in [measured_layout(count, 0, 0, bottom), skipped_layout(count, 0, 0)] {
     expect layout.block_count() * layout.block_rows >= count
-    expect layout.right() >= layout.block_count() * layout.block_width
+    expect layout.area().right >= layout.block_count() * layout.block_width
   }
 }
 
