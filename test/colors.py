@@ -25,7 +25,8 @@ def read_key(key):
         [labels[paint(swatch)]] = [
             text.text
             for text in key.iterfind("{*}text")
-            if 0 < float(text.get("x", 0)) - (x + width) < 20 and y < float(text.get("y")) < y + height
+            if 0 < float(text.get("x", 0)) - (x + width) < 20
+            and y < float(text.get("y")) < y + height
         ]
     assert list(labels.values()) == list(BANDS), labels
     assert len({fill for fill, _ in labels}) == len(BANDS), labels
@@ -57,7 +58,7 @@ if __name__ == "__main__":
             for spacing in (15, 5):
                 check(name, pole, spacing)
 
-    # The color goes by the figure that's printed, so an error that rounds up to a border crosses it.
+    # The color goes by the printed figure, so an error that rounds up to a border crosses it.
     for border in (1, 10, 25, 50):
-        assert border in check("equirectangular", "90,0", latitude_with_error(border - 0.004))
-        assert border - 0.01 in check("equirectangular", "90,0", latitude_with_error(border - 0.006))
+        for error in (border - 0.004, border - 0.006):
+            assert round(error, 2) in check("equirectangular", "90,0", latitude_with_error(error))

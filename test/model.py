@@ -143,12 +143,13 @@ def check_ellipse(name, pole, point, row, group, radius, pixels_per_unit, is_nea
     rx, ry = float(ellipse.get("rx")), float(ellipse.get("ry"))
     ends = on_page(north_arm.get("d")), on_page(east_arm.get("d"))
     for found, expected in zip((rx, ry, *ends), (major, minor, complex(*north), complex(*east))):
-        assert abs(found - radius * expected) < 0.002 + (0.001 + leeway * radius) * abs(expected), row
+        slack = 0.002 + (0.001 + leeway * radius) * abs(expected)
+        assert abs(found - radius * expected) < slack, row
     turn = cmath.rect(1, numbers(ellipse.get("transform"))[0] * cmath.pi / 180)
     for end in ends:
         end *= turn
         if is_near_cut:
-            # The turn is written to 0.001°, which at the far end of a needle is more than its width.
+            # The turn is written to 0.001°, which at a needle's far end is more than its width.
             width = ry * max(0, 1 - (end.real / rx) ** 2) ** 0.5
             assert abs(end.imag) < width + 0.01 * ry + 0.002 + 1e-5 * abs(end), row
         else:
@@ -198,7 +199,7 @@ def check(name, pole, spacing, near=0):
 
 
 def check_beside_cuts(name, point, opposite, spacing):
-    """Puts the pole just beside a grid point, which puts others just beside the rest of the cuts."""
+    """Puts the pole just beside a grid point, which puts others just beside the other cuts."""
     for nudge in map(Decimal, ("0.000001", "0.000007", "0.0001", "0.003", "0.02", "0.15")):
         for north, east in ((0, -1), (1, 0), (-1, -1)):
             pole = f"{point[0] + north * nudge},{point[1] + east * nudge}"
