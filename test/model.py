@@ -17,6 +17,8 @@ TOO_NEAR = "too near the edge to measure"
 
 
 def mollweide(lat, lon):
+    if cos(lat) < 1e-60:
+        return 0, sqrt(2) * sin(lat)
     t, change, target = lat, 1, pi * sin(lat)
     while abs(change) > 1e-50:
         change = (2 * t + sin(2 * t) - target) / (2 + 2 * cos(2 * t))
@@ -109,6 +111,18 @@ def clearance(name, lat, lon):
     return lat if name in ("orthographic", "gnomonic") else 90 + lat
 
 
+@cache
+def border(name):
+    """Returns positions all round the map's frame, at most 15° apart."""
+    frames = {"mercator": -85, "orthographic": 0, "gnomonic": 25, "stereographic": -35}
+    south = frames.get(name, -90)
+    places = [(south, lon) for lon in range(-180, 181, 15)]
+    if name in WORLD:
+        places += [(-south, lon) for _, lon in places]
+        places += [(Decimal(south) * n / 6, lon) for n in range(-6, 7) for lon in (-180, 180)]
+    return [complex(*project(name, radians(lat), radians(lon))) for lat, lon in places]
+
+
 def on_page(text):
     """Returns the last pair of numbers as a position, with y upward."""
     x, y = numbers(text)[-2:]
@@ -140,6 +154,7 @@ def check_ellipse(name, pole, point, row, group, radius, pixels_per_unit, is_nea
     # The drawn ellipse has those axes, and the ends of both arms lie on it.
     _, ellipse, north_arm, east_arm = group[:4]
     assert abs(on_page(group.get("transform")) - complex(x, y) * pixels_per_unit) < 0.1
+    assert float(east_arm.get("stroke-opacity")) < float(north_arm.get("stroke-opacity", 1))
     rx, ry = float(ellipse.get("rx")), float(ellipse.get("ry"))
     ends = on_page(north_arm.get("d")), on_page(east_arm.get("d"))
     for found, expected in zip((rx, ry, *ends), (major, minor, complex(*north), complex(*east))):
@@ -186,12 +201,16 @@ def check(name, pole, spacing, near=0):
         (point, reason) for point, reason in reasons.items() if reason
     ]
 
-    # The key's circle gives the size of the ellipses, and the outline's width that of the map.
+    # The outline's width gives the size of the map, and the key's circle that of the ellipses.
+    corners = numbers(parts["outline"].get("d"))
+    outline = [complex(x, -y) for x, y in zip(corners[::2], corners[1::2])]
+    pixels_per_unit = max(corners[::2]) / max(position.real for position in border(name))
     radius = float(parts["key"][0].get("r"))
-    rim = {"orthographic": 0, "gnomonic": 25, "stereographic": -35}.get(name, -90)
-    rightmost = (radians(0), pi) if name in WORLD else (radians(rim), pi / 2)
-    half_width = float(project(name, *rightmost)[0])
-    pixels_per_unit = max(numbers(parts["outline"].get("d"))[::2]) / half_width
+    assert abs(radius - float(radians(min(spacing, 30))) / 5 * pixels_per_unit) < 0.0015
+    if pole == (90, 0):
+        for position in border(name):
+            assert min(abs(corner - position * pixels_per_unit) for corner in outline) < 0.01
+
     for point, row, group in zip(drawn, measured, ellipses):
         is_near_cut = clearance(name, *oblique(pole, point)) < near
         check_ellipse(name, pole, point, row, group, radius, pixels_per_unit, is_near_cut)
