@@ -10,13 +10,15 @@
 
 ## What must always hold
 1. Every grid point appears exactly once: as an ellipse with its row in the table, or in the list
-   of skipped points with its reason.
+   of skipped points with its reason. No row is off the page or under another.
 2. No number in the SVG is NaN or infinite.
 3. A point is called infinitely distorted only where the projection itself is.
 4. No difference reaches across a seam, a pole, a horizon or the point opposite the center.
 5. The figures are right: an equal-area map shows an area scale of 1 everywhere, and a conformal
    map shows no angular error, in any aspect and however near a cut.
-6. Each ellipse shows the same distortion as its row in the table.
+6. Each ellipse shows the same distortion as its row in the table, by its shape and by its color.
+7. A skipped point's reason is true, and a point in the frame that's 0.01° or more from every cut
+   has an ellipse.
 
 ## Other rules
 - The earth is a sphere, and a scale of 1 is the scale of the globe that the map is made from.
@@ -28,6 +30,7 @@
   horizon or the point opposite the center; beyond the horizon; outside the frame; on the seam.
 - An undistorted ellipse's radius is a fifth of the spacing, and at most 6°. Ellipses are never
   shrunk to fit, so one that outgrows the picture is cut off at its border.
+- An ellipse's color goes by the angular error as it's printed, so 9.996° is in the band from 10°.
 - Ellipses show their row numbers unless they're too small to, and each has its position as a tooltip.
 - Meridians and parallels are drawn at the least multiple of the spacing that's 10° or more.
 - A scale below 0.01, or of 1,000 or more, is written with an exponent, as in 1.800e8.

@@ -34,19 +34,37 @@ a 1° grid makes 41 MB in about a second, and a 0.25° grid 670 MB in about 20 s
 ## What's proved, and what isn't
 Proved:
 - The grid has every crossing of the spacing's multiples exactly once, and nothing else.
+- A finished report has written each grid point exactly once: as an ellipse and a table row, which
+  get the same number and the same figures, or else as a skipped point with its own reason. This
+  stops at the three functions that are handed one entry each. The text that they make is only tested.
 - Both ends of every difference lie strictly between the map's cuts, so none reaches across a seam,
   a world map's pole, a horizon or the point opposite the center.
-- A point is called infinitely distorted exactly when its rotated position is on a list of the
-  projections' singular places. No derivative has a say in it. The rotation, and that the list is
-  right, are only tested.
+- A point is called infinitely distorted exactly when it's on a list of the projections' singular
+  places. No derivative has a say in it. That the list is right is only tested.
+- Any other reason that's given is true of the point too, and no point is drawn that's on a cut,
+  beyond the horizon or outside the frame. "Too near the edge" is true if the point is within 0.01°
+  of a cut, in the map's own latitude or longitude. Which of those points are given up isn't proved.
+- Each row gets a rectangle of its own inside its table. Both tables are on the page, clear of each
+  other and of the room that's kept for the map and the key. That the text stays in its place is
+  only tested.
 
-Checked on every run: each computed number is turned into a decimal before it's written, so a NaN
-or an infinity would stop the program instead of reaching the SVG. That this never happens is tested.
+What's proved of a point's reason goes by its rotated position. The rotation is only tested.
+
+Checked on every run, and tested never to fail:
+- Each computed number is turned into a decimal before it's written, so a NaN or an infinity would
+  stop the program instead of reaching the SVG.
+- A point in the frame that's 0.01° or more from every cut is proved never to be skipped. Its
+  measurement is still checked, and one that rounding had spoiled would stop the program.
 
 Only tested:
-- Each grid point reaches the SVG once, as an ellipse with its row or as a skipped point.
-- The table and the ellipses agree with an independent model, for every projection in six aspects.
-- Up to the cuts, equal-area maps keep an area scale of 1, and the scales match the textbook's
-  formulas for the nine projections that have simple ones. A point 0.01° or more from every cut is
-  never too near to measure.
+- The table, the ellipses, the reasons and the outline agree with an independent model that works to
+  70 digits (test/model.py). It covers every projection in six aspects, and in 54 more that put grid
+  points from 0.000001° to 0.2° from the map's poles, its seam, its horizon and the point opposite
+  its center. Figures are right to their last digit, but in those 54, a scale within a degree of a
+  cut may be off by a further 2 parts in 100,000.
+- Up to the cuts, equal-area maps keep an area scale of 1, conformal maps have no angular error, and
+  the scales match the textbook's formulas for the nine projections that have simple ones.
+- An ellipse has the color that the key gives for its row's angular error (test/colors.py).
+- Going by Helvetica's widths, no text in the heading, the key or the tables is off the page or
+  covered, and each cell is under its own header (test/layout.py). Ellipses may overlap each other.
 - Meridians and parallels break at the cuts, and a failed save leaves the old file.
