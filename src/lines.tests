@@ -1,5 +1,6 @@
 import math { pi }
 import ./aspect { north_pole }
+import ./grid { Latitude, Longitude }
 
 fn length(line: Line) -> F64 {
   var total = 0.0
@@ -67,4 +68,58 @@ test "an azimuthal map's lines reach its frame, and neither pass it nor jump" (p
       for at in 1..line.size { expect (line[at] - line[at - 1]).length() <= 0.1 }
     }
   }
+}
+
+// About the size of a pixel on most of the maps. The program's longest piece is ten of them.
+const pixel = 0.006
+
+// Checks that the line that's drawn for a course passes each of its points within 3° of `around`.
+// Where the course grazes the edge of the map, the outline may stand for it.
+fn check_line(projection: Projection, aspect: Aspect, course: Course, around: Degrees) {
+  var tracer = Tracer { projection, aspect, longest: 10.0 * pixel }
+  tracer.follow(course)
+  var border = outline(projection)
+  border.push(border[0])
+  drawn = tracer.lines + [border]
+  for twentieths in -60..=60 {
+    along = around + Degrees(0.05) * twentieths
+    point = match course {
+      :meridian(longitude) => Point { latitude: Latitude.of(along) else continue, longitude }
+      :parallel(latitude) => Point { latitude, longitude: Longitude.of(along) else continue }
+    }
+
+    place = aspect.place(point)
+    if not projection.is_in_frame(place) { continue }
+    expect passes(drawn, projection.project(place), pixel / 4.0)
+  }
+}
+
+// Lines bend most sharply beside the map's pole and the point opposite it.
+test "a line is drawn where it really goes, even through or beside a map's poles" (
+  projection: Projection,
+  pole: Point,
+  hundredths: i8,
+  elsewhere: Point,
+) {
+  opposite = Point {
+    latitude: -pole.latitude,
+    longitude: if pole.longitude > 0 { pole.longitude - 180 } else { pole.longitude + 180 },
+  }
+
+  for point in [pole, opposite, elsewhere] {
+    for miss in [Degrees(0), Degrees(0.01) * Int(hundredths)] {
+      if Longitude.of(point.longitude + miss) is some(longitude) {
+        check_line(projection, Aspect(pole), :meridian(longitude), point.latitude)
+      }
+
+      if Latitude.of(point.latitude + miss) is some(latitude) {
+        check_line(projection, Aspect(pole), :parallel(latitude), point.longitude)
+      }
+    }
+  }
+}
+
+test "a parallel that doubles back beside Mollweide's pole is followed to its turn" {
+  aspect = Aspect(Point { latitude: 0, longitude: 0.124985 })
+  check_line(:mollweide, aspect, :parallel(0.05), -179.875015)
 }
