@@ -30,6 +30,10 @@ pub fn outline(projection: Projection) -> Line {
 // A fine grid gets a line only at every few of its meridians and parallels.
 const least_line_spacing: Degrees = 10
 
+// How far the middle of a stretch may be from the middle of the piece that's drawn for it, as a
+// share of the longest piece.
+const stray_share = 0.01
+
 // Returns the earth's meridians and parallels, broken wherever they leave the map or cross a cut.
 // No straight piece is longer than `longest`.
 pub fn graticule(
@@ -75,23 +79,28 @@ fn Tracer.stop(self, course: Course, along: Degrees) -> Stop {
 }
 
 // Halves the stretch until its pieces can be drawn straight. A piece that can't be halved any more
-// has a cut or the map's frame in it, and is left as a gap.
+// has a cut or the map's frame in it or just beside it, and is left as a gap.
 fn Tracer.join(edit self, course: Course, from: Stop, to: Stop) {
   if from.position is none and to.position is none { return }
+  middle = @stop(course, (from.along + to.along).div(2, :floor))
   crosses_seam =
     @projection.family is :world and (to.place.longitude - from.place.longitude).abs() > 180.0
-  if from.position is some(start)
-      and to.position is some(end)
+  if (from.position, middle.position, to.position) is (some(start), some(halfway), some(end))
       and not crosses_seam
-      and (end - start).length() <= @longest {
+      and @is_straight(start, halfway, end) {
     @add(start, end)
     return
   }
 
-  middle = @stop(course, (from.along + to.along).div(2, :floor))
   if middle.along == from.along { return }
   @join(course, from, middle)
   @join(course, middle, to)
+}
+
+// Being short isn't enough, since a line can turn a sharp corner beside a map's pole.
+fn Tracer.is_straight(self, start: Vec2, halfway: Vec2, end: Vec2) -> Bool {
+  stray = halfway - (start + end) / 2.0
+  (end - start).length() <= @longest and stray.length() <= stray_share * @longest
 }
 
 fn Tracer.add(edit self, start: Vec2, end: Vec2) {
