@@ -75,6 +75,13 @@ test "just east or west of an oblique pole, or of the point opposite, the arms h
   }
 }
 
+test "beside Equal Earth's pole, a point is either given up or measured to 2 parts in 100,000" {
+  match survey(:equal_earth, Aspect(at(0.000778, 0)), at(0, 0)) {
+    :drawn(_, found) => expect found.area_scale.is_near(1.0, 2e-5)
+    :skipped(given) => expect given == :too_near
+  }
+}
+
 fn largest_scale(projection: Projection, from_edge: F64) -> F64 {
   place = Place { latitude: projection.lowest + from_edge, longitude: 40.0 }
   jacobian = differences.jacobian(projection, place) else panic("there's room to measure")
