@@ -59,6 +59,22 @@ test "the scales stay right all the way up to the seam and the edges" {
   }
 }
 
+// Rounding is at its worst in the first places that aren't given up, and differs at each of them.
+test "the nearest places to an edge that are measured at all have the right scales" {
+  projection = each(Projection.all)
+  longitude = each(0.0, 30.0, 120.0, 179.99, 179.9999)
+  var first = least_clearance
+  while jacobian(projection, Place { latitude: projection.lowest + first, longitude }) is none {
+    first *= 1.01
+  }
+
+  for step in 0..5000 {
+    from_edge = first * (1.0 + F64(step) / 50_000.0)
+    place = Place { latitude: projection.lowest + from_edge, longitude }
+    check(projection, place, min(from_edge, 180.0 - longitude))
+  }
+}
+
 // Past `ample_clearance`, a spoiled measurement would stop the program. This is where it's nearest.
 test "every place along the border of the ample clearance can be measured" {
   projection = each(Projection.all)
