@@ -124,6 +124,12 @@ fn difference(projection: Projection, from: Place, to: Place) -> Slope {
   end = projection.project(to)
   Slope {
     value: (end - start) / span,
-    noise: F64.epsilon() * (start.length() + end.length()) / span,
+    noise: rounding(projection) * (start.length() + end.length()) / span,
   }
+}
+
+// How far rounding may move a position, as a share of its distance from the origin. Near the poles,
+// Equal Earth's arcsine doubles the rounding before it, and its polynomial adds more.
+fn rounding(projection: Projection) -> F64 {
+  F64.epsilon() * if projection is :equal_earth { 3.0 } else { 1.0 }
 }

@@ -26,6 +26,7 @@ expect reason(:gnomonic, at(30, 30), at(-60, 30)) == :infinite
 expect reason(:azimuthal_equidistant, at(30, 30), at(30, 30)) is none
 expect reason(:azimuthal_equidistant, at(30, 30), at(-30, -150)) == :infinite
 expect reason(:azimuthal_equal_area, at(30, 30), at(-30.000001, -150)) == :too_near
+expect reason(:equal_earth, at(0.000778, 0), at(0, 0)) == :too_near
 
 test "a point a millionth of a degree from the seam is like its neighbor" {
   projection = each(Projection.all.filter(candidate => candidate.family is :world))
@@ -72,13 +73,6 @@ test "just east or west of an oblique pole, or of the point opposite, the arms h
     found = ellipse(projection, at(latitude, longitude), point)
     expect (found.east.length() / 1.0.hypot(stretch * angle.tan() / 2.0)).is_near(1.0, 2e-5)
     expect (found.north.length() * distance / stretch).is_near(1.0, 2e-5)
-  }
-}
-
-test "beside Equal Earth's pole, a point is either given up or measured to 2 parts in 100,000" {
-  match survey(:equal_earth, Aspect(at(0.000778, 0)), at(0, 0)) {
-    :drawn(_, found) => expect found.area_scale.is_near(1.0, 2e-5)
-    :skipped(given) => expect given == :too_near
   }
 }
 
