@@ -7,6 +7,12 @@
   without one these maps are centered on the North Pole.
 - **An oblique pole leaves one turn open,** the one about that pole. The middle of the map is taken
   to lie due south of it, so the seam runs through the earth's North Pole.
+- **May a point that misses a singular place by under 1e-12° be called infinitely distorted?** It is,
+  since the rotation can't tell it from one that's exactly there. With `gnomonic -p 45,-45.00001
+  -s 45`, 45°N 135°E is 4e-13° inside the horizon, and strictly just outside the frame. Telling
+  them apart would take exact arithmetic.
+- **Is there a finest spacing?** None is refused. But 0.01° would make about 400 GB, and nothing is
+  written until every point has been counted, which at 0.000001° never ends in practice.
 
 ## What must always hold
 1. Every grid point appears exactly once: as an ellipse with its row in the table, or in the list
@@ -33,4 +39,6 @@
 - An ellipse's color goes by the angular error as it's printed, so 9.996° is in the band from 10°.
 - Ellipses show their row numbers unless they're too small to, and each has its position as a tooltip.
 - Meridians and parallels are drawn at the least multiple of the spacing that's 10° or more.
+- A save that's interrupted, as by Ctrl-C, leaves a hidden part-written file beside the output. The
+  next save to that name removes it.
 - A scale below 0.01, or of 1,000 or more, is written with an exponent, as in 1.800e8.

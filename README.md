@@ -48,7 +48,8 @@ Proved:
   other and of the room that's kept for the map and the key. That the text stays in its place is
   only tested.
 
-What's proved of a point's reason goes by its rotated position. The rotation is only tested.
+What's proved of a point's reason goes by its rotated position, which is rounded to 1e-12°. So a
+point that near a singular place is called infinitely distorted too. The rotation is only tested.
 
 Checked on every run, and tested never to fail:
 - Each computed number is turned into a decimal before it's written, so a NaN or an infinity would
@@ -67,4 +68,6 @@ Only tested:
 - An ellipse has the color that the key gives for its row's angular error (test/colors.py).
 - Going by Helvetica's widths, no text in the heading, the key or the tables is off the page or
   covered, and each cell is under its own header (test/layout.py). Ellipses may overlap each other.
-- Meridians and parallels break at the cuts, and a failed save leaves the old file.
+- Meridians and parallels break at the cuts, keep within about a quarter of a pixel of their true
+  course, and run along the arms of the ellipses that they meet (test/graticule.py).
+- A failed save leaves the old file.
