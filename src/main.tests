@@ -47,6 +47,16 @@ test "a bad command line is refused, and says which part is wrong" with scenario
   })
 }
 
+// The folder is missing, so a spacing that's accepted fails with 1 before any of its grid is made.
+test "a spacing just under 0.25° is refused, and 0.25° isn't" with scenarios {
+  with_tool(() => {
+    refused = run_command("hammer --pole 45,10 --spacing 0.249999 -o no/map.svg")
+    expect refused.exit_code == 2 and refused.stderr.contains("0.25")
+    accepted = run_command("mercator -s 0.25 -o no/map.svg")
+    expect accepted.exit_code == 1 and accepted.stderr.contains("no/map.svg")
+  })
+}
+
 test "a file that can't be written is reported" with scenarios {
   with_tool(() => {
     expect run_command("hammer -o no/map.svg")
