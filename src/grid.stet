@@ -34,6 +34,9 @@ fn Grid.meridian_count(self) -> Int { @steps_below(half_turn) + 1 + @steps_below
 fn Grid.has_poles(self) -> Bool { quarter_turn % @spacing.units == 0 }
 
 pub fn Grid.size(self) -> Int {
+  // Every grid is small enough for its report to finish. This many points make about 670 MB.
+  claim result <= 1_040_000
+
   @parallel_count() * @meridian_count() + if @has_poles() { 2 } else { 0 }
 }
 

@@ -57,6 +57,25 @@ test "a spacing just under 0.25° is refused, and 0.25° isn't" with scenarios {
   })
 }
 
+test "any spacing under 0.25° is refused with the limit, and any other is accepted" (
+  projection: Projection,
+  pole: Point,
+  millionths: Int,
+) with scenarios {
+  command = "{projection.name.replace("_", "-")} -p {pole.latitude},{pole.longitude} -o no/map.svg"
+  with_tool(() => {
+    for spacing in [millionths, millionths % 500_000, 250_000 + millionths % 3] {
+      run = run_command("{command} -s {Degrees.units(spacing)}")
+      if spacing < 250_000 {
+        expect run.exit_code == 2 and run.stdout == ""
+        expect run.stderr.contains("--spacing") and run.stderr.contains("0.25")
+      } else {
+        expect run.exit_code == 1 and run.stderr.contains("no/map.svg")
+      }
+    }
+  })
+}
+
 test "a file that can't be written is reported" with scenarios {
   with_tool(() => {
     expect run_command("hammer -o no/map.svg")
