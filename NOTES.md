@@ -11,8 +11,6 @@
   since the rotation can't tell it from one that's exactly there. With `gnomonic -p 45,-45.00001
   -s 45`, 45°N 135°E is 4e-13° inside the horizon, and strictly just outside the frame. Telling
   them apart would take exact arithmetic.
-- **Is there a finest spacing?** None is refused. But 0.01° would make about 400 GB, and nothing is
-  written until every point has been counted, which at 0.000001° never ends in practice.
 
 ## What must always hold
 1. Every grid point appears exactly once: as an ellipse with its row in the table, or in the list
@@ -25,6 +23,8 @@
 6. Each ellipse shows the same distortion as its row in the table, by its shape and by its color.
 7. A skipped point's reason is true, and a point in the frame that's 0.01° or more from every cut
    has an ellipse.
+8. A spacing under 0.25° is refused before anything is written, and no other positive spacing is
+   refused for its size.
 
 ## Other rules
 - The earth is a sphere, and a scale of 1 is the scale of the globe that the map is made from.

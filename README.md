@@ -13,12 +13,12 @@ list of the points that were skipped, each with its reason.
 |-|-|
 | `PROJECTION` | A world map: `equirectangular`, `mercator`, `cylindrical-equal-area`, `sinusoidal`, `mollweide`, `equal-earth`, `hammer` or `winkel-tripel`. Or an azimuthal one: `azimuthal-equidistant`, `azimuthal-equal-area`, `stereographic`, `orthographic` or `gnomonic`. |
 | `-p`, `--pole LAT,LON` | The point to use as a world map's north pole, or as an azimuthal map's center. South and west are negative. The default is `90,0`, and `90,LON` just moves the central meridian. |
-| `-s`, `--spacing DEGREES` | The distance between grid points, 30 by default. |
+| `-s`, `--spacing DEGREES` | The distance between grid points, 30 by default. The finest is 0.25, for every projection and pole. |
 | `-o`, `--out FILE` | Saves the SVG, all or nothing, instead of printing it. |
 
 Angles may have up to six decimal places. It exits with 2 for a bad command line, and with 1 if the
 file can't be written. Any spacing runs in a few megabytes of memory, but the output grows quickly:
-a 1° grid makes 41 MB in about a second, and a 0.25° grid 670 MB in about 20 seconds.
+a 1° grid makes 41 MB in about a second, and the finest grid 670 MB in about 20 seconds.
 
 ## Why a point is skipped
 | Reason | Where |
@@ -34,6 +34,7 @@ a 1° grid makes 41 MB in about a second, and a 0.25° grid 670 MB in about 20 s
 ## What's proved, and what isn't
 Proved:
 - The grid has every crossing of the spacing's multiples exactly once, and nothing else.
+- No grid has more than 1,040,000 points.
 - A finished report has written each grid point exactly once: as an ellipse and a table row, which
   get the same number and the same figures, or else as a skipped point with its own reason. This
   stops at the three functions that are handed one entry each. The text that they make is only tested.

@@ -4,7 +4,7 @@
 pub type Degrees = Decimal(6)
 pub type Latitude = Degrees where -90 <= it <= 90
 pub type Longitude = Degrees where -180 <= it <= 180
-pub type Spacing = Degrees where it > 0, "must be more than 0"
+pub type Spacing = Degrees where it >= 0.25, "must be 0.25 or more"
 
 pub data Point { latitude: Latitude, longitude: Longitude }
 

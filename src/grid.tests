@@ -11,15 +11,16 @@ expect points(1_000_000_000_000) == [at(0, 0)]
 expect Grid { spacing: 30 }.size() == 62
 
 test "a spacing that no float holds still reaches the last meridian and both poles" {
-  grid = Grid { spacing: 0.1 }
-  expect grid.size() == 1799 * 3600 + 2
-  expect grid.point(grid.size() - 2) == at(-89.9, 180)
+  grid = Grid { spacing: 0.3 }
+  expect grid.size() == 599 * 1200 + 2
+  expect grid.point(grid.size() - 2) == at(-89.7, 180)
 }
 
-test "the finest grid doesn't overflow" {
-  grid = Grid { spacing: 0.000001 }
-  expect grid.point(1) == at(89.999999, -179.999999)
-  expect grid.point(grid.size() - 2) == at(-89.999999, 180)
+test "the finest grid has every quarter of a degree" {
+  grid = Grid { spacing: 0.25 }
+  expect grid.size() == 719 * 1440 + 2
+  expect grid.point(1) == at(89.75, -179.75)
+  expect grid.point(grid.size() - 2) == at(-89.75, 180)
 }
 
 test "the grid matches a search of every whole degree" {

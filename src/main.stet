@@ -14,7 +14,7 @@ import ./study { Study }
 data Options {
   projection: Projection,
   pole: Pole?,            // the point to use as the map's north pole, or an azimuthal map's center
-  spacing: Spacing = 30,  // between grid points
+  spacing: Spacing = 30,  // between grid points, at least 0.25
   out: cli.File?,         // save the SVG here, instead of printing it
 }
 

@@ -21,10 +21,11 @@ test "whatever fails, the file has the old report or the whole new one" with sce
   with_tool(() => check_all_or_nothing("orthographic --spacing 180 -o old.svg"))
 }
 
-test "the help names every projection" with scenarios {
+test "the help names every projection, and the finest spacing" with scenarios {
   with_tool(() => {
     help = run_command("--help").stdout
     for projection in Projection.all { expect help.contains(projection.name.replace("_", "-")) }
+    expect help.contains("at least 0.25")
   })
 }
 
@@ -44,6 +45,21 @@ test "a bad command line is refused, and says which part is wrong" with scenario
   with_tool(() => {
     refused = run_command(arguments)
     expect refused.exit_code == 2 and refused.stdout == "" and refused.stderr.contains(part)
+  })
+}
+
+test "a grid that couldn't finish is refused, and nothing is written" with scenarios {
+  arguments = each(
+    "mercator -s 0.01",
+    "hammer --pole 45,10 --spacing 0.249999",
+    "orthographic -s 0.000001 -o old.svg",
+    "mollweide -s 0",
+  )
+
+  with_tool(() => {
+    refusal = "tissot: --spacing: must be 0.25 or more (see --help)\n"
+    expect run_command(arguments) == CommandResult { exit_code: 2, stderr: refusal }
+    expect read_file("old.svg") == "an earlier report"
   })
 }
 
