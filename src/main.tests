@@ -92,6 +92,14 @@ test "any spacing under 0.25° is refused with the limit, and any other is accep
   })
 }
 
+test "a spacing with too many zeros to hold is still judged by the limit" with scenarios {
+  with_tool(() => {
+    refused = run_command("mercator -s 0.0000001")
+    expect refused.exit_code == 2 and refused.stderr.contains("0.25")
+    expect run_command("mercator -s 10000000000000").stdout.count("<ellipse ") == 1
+  })
+}
+
 test "a file that can't be written is reported" with scenarios {
   with_tool(() => {
     expect run_command("hammer -o no/map.svg")
