@@ -64,12 +64,20 @@ test "a grid that couldn't finish is refused, and nothing is written" with scena
 }
 
 // The folder is missing, so a spacing that's accepted fails with 1 before any of its grid is made.
+fn check_spacing(map: Str, spacing: Str, is_too_fine: Bool) {
+  run = run_command("{map} -s {spacing} -o no/map.svg")
+  if is_too_fine {
+    expect run.exit_code == 2 and run.stdout == ""
+    expect run.stderr.contains("--spacing") and run.stderr.contains("0.25")
+  } else {
+    expect run.exit_code == 1 and run.stderr.contains("no/map.svg")
+  }
+}
+
 test "a spacing just under 0.25° is refused, and 0.25° isn't" with scenarios {
   with_tool(() => {
-    refused = run_command("hammer --pole 45,10 --spacing 0.249999 -o no/map.svg")
-    expect refused.exit_code == 2 and refused.stderr.contains("0.25")
-    accepted = run_command("mercator -s 0.25 -o no/map.svg")
-    expect accepted.exit_code == 1 and accepted.stderr.contains("no/map.svg")
+    check_spacing("hammer --pole 45,10", "0.249999", is_too_fine: true)
+    check_spacing("mercator", "0.25", is_too_fine: false)
   })
 }
 
@@ -78,16 +86,10 @@ test "any spacing under 0.25° is refused with the limit, and any other is accep
   pole: Point,
   millionths: Int,
 ) with scenarios {
-  command = "{projection.name.replace("_", "-")} -p {pole.latitude},{pole.longitude} -o no/map.svg"
+  map = "{projection.name.replace("_", "-")} -p {pole.latitude},{pole.longitude}"
   with_tool(() => {
     for spacing in [millionths, millionths % 500_000, 250_000 + millionths % 3] {
-      run = run_command("{command} -s {Degrees.units(spacing)}")
-      if spacing < 250_000 {
-        expect run.exit_code == 2 and run.stdout == ""
-        expect run.stderr.contains("--spacing") and run.stderr.contains("0.25")
-      } else {
-        expect run.exit_code == 1 and run.stderr.contains("no/map.svg")
-      }
+      check_spacing(map, "{Degrees.units(spacing)}", is_too_fine: spacing < 250_000)
     }
   })
 }
@@ -97,6 +99,18 @@ test "a spacing with too many zeros to hold is still judged by the limit" with s
     refused = run_command("mercator -s 0.0000001")
     expect refused.exit_code == 2 and refused.stderr.contains("0.25")
     expect run_command("mercator -s 10000000000000").stdout.count("<ellipse ") == 1
+  })
+}
+
+test "the limit is the same at every power of ten" with scenarios {
+  with_tool(() => {
+    for power in [-400, -20, -7, -6, -2, -1, 0, 3, 12, 13, 20, 308, 400] {
+      plain = if power < 0 { "0.{"0".repeat(-power - 1)}3" } else { "3{"0".repeat(power)}" }
+      for spacing in [plain, "3e{power}"] {
+        check_spacing("hammer", spacing, is_too_fine: power < -1)
+        check_spacing("hammer", "-{spacing}", is_too_fine: true)
+      }
+    }
   })
 }
 
