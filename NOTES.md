@@ -30,6 +30,7 @@
 - The earth is a sphere, and a scale of 1 is the scale of the globe that the map is made from.
 - The grid starts from the equator and the prime meridian, and stays on the earth when the aspect
   is oblique. It has the poles only if the spacing divides 90.
+- A spacing of about 9.2e12° or more isn't quoted in the heading, which says "a single grid point".
 - At a pole of the earth, the ellipse's arms are those of the prime meridian.
 - A rotated position is rounded to 1e-12°, so a point that near a cut counts as on it.
 - A point that has several reasons to be skipped gets the first of these: being on a pole, the

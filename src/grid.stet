@@ -4,7 +4,10 @@
 pub type Degrees = Decimal(6)
 pub type Latitude = Degrees where -90 <= it <= 90
 pub type Longitude = Degrees where -180 <= it <= 180
-pub type Spacing = Degrees where it >= 0.25, "must be 0.25 or more"
+pub type Spacing = Degrees where it >= 0.25
+
+// Stands for any spacing that's too wide for Degrees to hold, since they all give the same grid.
+pub const vast_spacing: Spacing = Degrees.units(Int.max_value())
 
 pub data Point { latitude: Latitude, longitude: Longitude }
 

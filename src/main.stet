@@ -2,7 +2,7 @@
 import cli
 import io
 import ./aspect { north_pole }
-import ./grid { Degrees, Grid, Latitude, Longitude, Point, Spacing }
+import ./grid { Degrees, Grid, Latitude, Longitude, Point, Spacing, vast_spacing }
 import ./projections { Projection }
 import ./report
 import ./study { Study }
@@ -13,9 +13,9 @@ import ./study { Study }
 // orthographic and gnomonic.
 data Options {
   projection: Projection,
-  pole: Pole?,            // the point to use as the map's north pole, or an azimuthal map's center
-  spacing: Spacing = 30,  // between grid points, at least 0.25
-  out: cli.File?,         // save the SVG here, instead of printing it
+  pole: Pole?,  // the point to use as the map's north pole, or an azimuthal map's center
+  spacing: GivenSpacing = GivenSpacing { degrees: 30 },  // between grid points, at least 0.25
+  out: cli.File?,  // save the SVG here, instead of printing it
 }
 
 Options is cli.Cli {
@@ -42,12 +42,36 @@ Pole is FromText {
   }
 }
 
+// The limit has to apply to numbers that Degrees can't hold too, such as 1e-7 and 1e13.
+data GivenSpacing { degrees: Spacing }
+
+GivenSpacing is Shown {
+  fn text(self) -> Text { "{@degrees}" }
+}
+
+GivenSpacing is FromText {
+  misfit = "must be 0.25 or more, with at most 6 decimal places"
+
+  fn read(text: Str) -> GivenSpacing? {
+    if Degrees.read(text) is some(degrees) {
+      return GivenSpacing { degrees: try Spacing.of(degrees) }
+    }
+
+    if is_vast(text) { GivenSpacing { degrees: vast_spacing } } else { none }
+  }
+}
+
+fn is_vast(text: Str) -> Bool {
+  number = text.parse_float() catch e { return e is :too_large and not text.starts_with("-") }
+  number >= F64(vast_spacing)
+}
+
 fn main() -> u8 {
   options = cli.read<Options>("tissot") catch e { return cli.report(e) }
   study = Study {
     projection: options.projection,
     pole: options.pole?.point else north_pole,
-    grid: Grid { spacing: options.spacing },
+    grid: Grid { spacing: options.spacing.degrees },
   }
 
   io.save_or_print(options.out?.path(), add => report.write(study, piece => {

@@ -36,6 +36,8 @@ test "a bad command line is refused, and says which part is wrong" with scenario
     ("hammer -s 0", "--spacing"),
     ("hammer -s -30", "--spacing"),
     ("hammer -s NaN", "--spacing"),
+    ("hammer -s inf", "--spacing"),
+    ("hammer -s 30.0000001", "6 decimal places"),
     ("hammer -p 45", "--pole"),
     ("hammer -p 90.000001,0", "--pole"),
     ("hammer -p 0,-181", "--pole"),
@@ -57,7 +59,7 @@ test "a grid that couldn't finish is refused, and nothing is written" with scena
   )
 
   with_tool(() => {
-    refusal = "tissot: --spacing: must be 0.25 or more (see --help)\n"
+    refusal = "tissot: --spacing must be 0.25 or more, with at most 6 decimal places (see --help)\n"
     expect run_command(arguments) == CommandResult { exit_code: 2, stderr: refusal }
     expect read_file("old.svg") == "an earlier report"
   })
@@ -99,6 +101,14 @@ test "a spacing with too many zeros to hold is still judged by the limit" with s
     refused = run_command("mercator -s 0.0000001")
     expect refused.exit_code == 2 and refused.stderr.contains("0.25")
     expect run_command("mercator -s 10000000000000").stdout.count("<ellipse ") == 1
+  })
+}
+
+test "the widest spacings all give the same report, but for its heading" with scenarios {
+  with_tool(() => {
+    held = run_command("mercator -s 9223372036854.775806").stdout
+    expect run_command("mercator -s 9223372036854.775808").stdout
+      == held.replace("a grid point every 9223372036854.775806°", "a single grid point")
   })
 }
 

@@ -3,6 +3,7 @@ import markup
 import ./area { Area }
 import ./aspect { north_pole }
 import ./figures
+import ./grid { vast_spacing }
 import ./map { Band, Panel }
 import ./study { Study }
 import ./tables { Layout }
@@ -92,6 +93,7 @@ fn subtitle(study: Study) -> Text {
     :world => "The map's pole is at {pole}"
   }
 
+  if study.grid.spacing == vast_spacing { return "{aspect}, with a single grid point." }
   "{aspect}, with a grid point every {figures.degrees(study.grid.spacing)}."
 }
 
