@@ -17,6 +17,15 @@ test "it prints the report, or saves the same one" with scenarios {
   })
 }
 
+test "a saved map's border is painted after the line that runs along it" with scenarios {
+  projection = each("equirectangular", "orthographic", "winkel-tripel")
+  with_tool(() => {
+    expect run_command("{projection} -o map.svg") == CommandResult {}
+    svg = read_file("map.svg") else panic("the map was saved")
+    expect svg.cut_text("id=\"outline\"").0.contains("id=\"graticule\"")
+  })
+}
+
 test "whatever fails, the file has the old report or the whole new one" with scenarios {
   with_tool(() => check_all_or_nothing("orthographic --spacing 180 -o old.svg"))
 }
