@@ -25,6 +25,8 @@
    has an ellipse.
 8. A spacing under 0.25° is refused before anything is written, and no other positive spacing is
    refused for its size.
+9. No meridian or parallel is painted over the map's border, which is one solid dark line all round.
+   They show everywhere inside it, and the ellipses lie over both them and the border.
 
 ## Other rules
 - The earth is a sphere, and a scale of 1 is the scale of the globe that the map is made from.

@@ -71,4 +71,6 @@ Only tested:
   covered, and each cell is under its own header (test/layout.py). Ellipses may overlap each other.
 - Meridians and parallels break at the cuts, keep within about a quarter of a pixel of their true
   course, and run along the arms of the ellipses that they meet (test/graticule.py).
+- The border is solid and dark all round, with no meridian or parallel over it. Those show everywhere
+  inside it, and the ellipses are on top of both (test/border.py).
 - A failed save leaves the old file.

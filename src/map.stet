@@ -66,11 +66,14 @@ pub fn Panel.draw<E>(self, study: Study, top: Int, emit: fn(Html) fails E) {
   border = @path(lines.outline(study.projection))
   longest = longest_straight / @pixels_per_unit
   graticule = lines.graticule(study.projection, Aspect(study.pole), study.grid.spacing, longest)
+
+  // The map's tint goes under the lines and its border over them, so they're separate paths.
   emit("""
     <svg id="map" y="{top}" width="{width}" height="{@height}">
     <g transform="translate({width / 2} {@height / 2})">
-    <path id="outline" d="{border}Z" fill="#f2f6fa" stroke="#33475b" stroke-width="1.2"/>
+    <path d="{border}Z" fill="#f2f6fa"/>
     <path id="graticule" d="{graticule.map(line => @path(line)).join("")}" fill="none" stroke="#8fa3b8" stroke-width="0.6"/>
+    <path id="outline" d="{border}Z" fill="none" stroke="#33475b" stroke-width="1.2"/>
     <g id="ellipses" stroke="#22303f" stroke-width="{figures.radius(min(@radius / 16.0, 0.8))}" text-anchor="middle">
     """)
   _ = study.each_drawn(drawn => write_ellipse(drawn, self, emit))
