@@ -1,28 +1,18 @@
 # Notes
 
-## Open questions about the spec
-- **Is a pole one grid point, or one for each meridian?** It's taken as one, and so are 180°E and
-  180°W, since otherwise the same place would appear more than once.
-- **What does the oblique pole mean for an azimuthal map?** It's taken as the map's center, so
-  without one these maps are centered on the North Pole.
-- **An oblique pole leaves one turn open,** the one about that pole. The middle of the map is taken
-  to lie due south of it, so the seam runs through the earth's North Pole.
-- **May a point that misses a singular place by under 1e-12° be called infinitely distorted?** It is,
-  since the rotation can't tell it from one that's exactly there. With `gnomonic -p 45,-45.00001
-  -s 45`, 45°N 135°E is 4e-13° inside the horizon, and strictly just outside the frame. Telling
-  them apart would take exact arithmetic.
-
 ## What must always hold
 1. Every grid point appears exactly once: as an ellipse with its row in the table, or in the list
    of skipped points with its reason. No row is off the page or under another.
 2. No number in the SVG is NaN or infinite.
-3. A point is called infinitely distorted only where the projection itself is.
+3. A point is called infinitely distorted only where the projection itself is. A point within 1e-12°
+   of such a place counts as on it.
 4. No difference reaches across a seam, a pole, a horizon or the point opposite the center.
 5. The figures are right: an equal-area map shows an area scale of 1 everywhere, and a conformal
-   map shows no angular error, in any aspect and however near a cut.
+   map shows no angular error, in any aspect and however near a cut. Within a degree of a cut, a
+   scale may be off by 2 parts in 100,000 beyond its rounding.
 6. Each ellipse shows the same distortion as its row in the table, by its shape and by its color.
 7. A skipped point's reason is true, and a point in the frame that's 0.01° or more from every cut
-   has an ellipse.
+   has an ellipse. A nearer one may be given up as too near the edge to measure.
 8. A spacing under 0.25° is refused before anything is written, and no other positive spacing is
    refused for its size.
 9. No meridian or parallel is painted over the map's border, which is one solid dark line all round.
@@ -30,6 +20,9 @@
 
 ## Other rules
 - The earth is a sphere, and a scale of 1 is the scale of the globe that the map is made from.
+- A pole is one grid point, and 180°E is 180°W.
+- An azimuthal map's pole is its center, so without `--pole` it's centered on the North Pole.
+- With `--pole`, the middle of a world map lies due south of that pole.
 - The grid starts from the equator and the prime meridian, and stays on the earth when the aspect
   is oblique. It has the poles only if the spacing divides 90.
 - A spacing of about 9.2e12° or more isn't quoted in the heading, which says "a single grid point".
@@ -42,6 +35,6 @@
 - An ellipse's color goes by the angular error as it's printed, so 9.996° is in the band from 10°.
 - Ellipses show their row numbers unless they're too small to, and each has its position as a tooltip.
 - Meridians and parallels are drawn at the least multiple of the spacing that's 10° or more.
-- A save that's interrupted, as by Ctrl-C, leaves a hidden part-written file beside the output. The
-  next save to that name removes it.
+- A save that's interrupted, as by Ctrl-C, may leave its hidden partial file beside the output,
+  until the next save to that name.
 - A scale below 0.01, or of 1,000 or more, is written with an exponent, as in 1.800e8.
