@@ -73,4 +73,6 @@ Only tested:
   course, and run along the arms of the ellipses that they meet (test/graticule.py).
 - The border is solid and dark all round, with no meridian or parallel over it. Those show everywhere
   inside it, and the ellipses are on top of both (test/border.py).
+- A spacing under 0.25° is refused with nothing written, and no wider one is refused for its size.
+  The finest grid runs to its end (test/finest.sh).
 - A failed save leaves the old file.
