@@ -2,7 +2,9 @@
 
 ## What must always hold
 1. Every grid point appears exactly once: as an ellipse with its row in the table, or in the list
-   of skipped points with its reason. No row is off the page or under another.
+   of skipped points with its reason. No row is off the page or under another. With `--region`, that
+   goes for the region's grid points and no other, and each has the figures or the reason that it
+   has without `--region`.
 2. No number in the SVG is NaN or infinite.
 3. A point is called infinitely distorted only where the projection itself is. A point within 1e-12°
    of such a place counts as on it.
@@ -16,13 +18,21 @@
 8. A spacing under 0.25° is refused before anything is written, and no other positive spacing is
    refused for its size.
 9. No meridian or parallel is painted over the map's border, which is one solid dark line all round.
-   They show everywhere inside it, and the ellipses lie over both them and the border.
+   They show everywhere inside it, and the ellipses lie over both them and the border. An enlarged
+   picture shows the part of all this that's inside its frame, just as true to the pixel.
+10. Each line of `compare` agrees with that projection's own report for the same options, and its
+    three counts add up to the region's grid points.
+11. A report without `--center` or `--region` is exactly as it was before there were such options.
 
 ## Other rules
 - The earth is a sphere, and a scale of 1 is the scale of the globe that the map is made from.
 - A pole is one grid point, and 180°E is 180°W.
 - An azimuthal map's pole is its center, so without `--pole` it's centered on the North Pole.
 - With `--pole`, the middle of a world map lies due south of that pole.
+- With `--center` at a pole of the earth, the meridian that's named runs down the page from the
+  North Pole, and up the page from the South Pole.
+- A region from 180 to -180 is one meridian. Only -180 to 180 goes all round.
+- A region that reaches a pole gets a point there only if the grid has one.
 - The grid starts from the equator and the prime meridian, and stays on the earth when the aspect
   is oblique. It has the poles only if the spacing divides 90.
 - A spacing of about 9.2e12° or more isn't quoted in the heading, which says "a single grid point".
@@ -30,11 +40,16 @@
 - A rotated position is rounded to 1e-12°, so a point that near a cut counts as on it.
 - A point that has several reasons to be skipped gets the first of these: being on a pole, the
   horizon or the point opposite the center; beyond the horizon; outside the frame; on the seam.
-- An undistorted ellipse's radius is a fifth of the spacing, and at most 6°. Ellipses are never
-  shrunk to fit, so one that outgrows the picture is cut off at its border.
+- A region's picture is the size of the whole map's. It's enlarged no more than it takes to span two
+  thirds, about the middle of the box that holds the ellipses' centers. If they span that much
+  already, it's the whole map, with no frame.
+- An enlarged picture's frame has no say in which points are "outside the map's frame".
+- An undistorted ellipse's radius is a fifth of the spacing, and at most 6° and 40 pixels. Ellipses
+  are never shrunk to fit, so one that outgrows the picture is cut off at its border.
 - An ellipse's color goes by the angular error as it's printed, so 9.996° is in the band from 10°.
 - Ellipses show their row numbers unless they're too small to, and each has its position as a tooltip.
-- Meridians and parallels are drawn at the least multiple of the spacing that's 10° or more.
+- Meridians and parallels are drawn at the least multiple of the spacing that's 10° or more, or in
+  an enlarged picture 10° divided by the enlargement. They fill the picture, and not just the region.
 - A save that's interrupted, as by Ctrl-C, may leave its hidden partial file beside the output,
   until the next save to that name.
 - A scale below 0.01, or of 1,000 or more, is written with an exponent, as in 1.800e8.
