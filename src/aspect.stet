@@ -1,8 +1,8 @@
 // Turns the earth so that a chosen point becomes the map's north pole.
 import vectors { vec2, vec3 }
 import extra/space { direction_from_degrees }
-import ./grid { Degrees, Point }
-import ./projections { Place, Vec2 }
+import ./grid { Degrees, Longitude, Point }
+import ./projections { Family, Place, Vec2 }
 
 type Vec3 = vectors.Vec3<F64>
 
@@ -12,9 +12,28 @@ const kept_places = 12
 
 pub const north_pole = Point { latitude: 90, longitude: 0 }
 
-pub type Aspect { pole: Point, tilt: space.Mat3<F64> }
+// The two ways in which a user can say how the earth is turned.
+pub type Anchor = pole(Point) | center(Point)
+
+pub fn Anchor.aspect(self, family: Family) -> Aspect {
+  match (self, family) {
+    (:pole(point), _) | (:center(point), :azimuthal) => Aspect(point)
+    (:center(point), :world) =>
+      tilted(Pole { latitude: point.latitude + 90, longitude: point.longitude })
+  }
+}
+
+// The middle of a world map is 90° back down its pole's meridian. To put that north of the equator,
+// the latitude goes above 90, which carries on over the North Pole and down the other side.
+type Pole { latitude: Degrees, longitude: Longitude }
+
+pub type Aspect { pole: Pole, tilt: space.Mat3<F64> }
 
 pub fn Aspect.new(pole: Point) -> Aspect {
+  tilted(Pole { latitude: pole.latitude, longitude: pole.longitude })
+}
+
+fn tilted(pole: Pole) -> Aspect {
   angle = direction_from_degrees(F64(pole.latitude - 90))
   tilt = space.Mat3.from_axis_cos_sin(vec3(0.0, 1.0, 0.0), angle) else panic("the axis isn't 0")
   Aspect { pole, tilt }

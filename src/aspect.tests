@@ -55,3 +55,29 @@ test "in the transverse aspect, the equator runs along the map's meridians" {
   expect aspect.place(at(0, 30)) == Place { latitude: 60.0, longitude: 90.0 }
   expect (aspect.true_east(at(0, 30), aspect.place(at(0, 30))) - vec2(0.0, -1.0)).length() < 1e-12
 }
+
+fn centered_on(center: Point) -> Aspect { Anchor.center(center).aspect(:world) }
+
+test "a world map's center is in its middle, with its meridian upright and north up" (
+  center: Point,
+  latitude: Latitude,
+) {
+  aspect = centered_on(center)
+  middle = aspect.place(center)
+  expect middle == Place { latitude: 0.0, longitude: 0.0 }
+  expect (aspect.true_east(center, middle) - vec2(1.0, 0.0)).length() < 1e-12
+  north = latitude - center.latitude
+  if north.abs() < 90 {
+    expect aspect.place(at(latitude, center.longitude))
+      == Place { latitude: F64(north), longitude: 0.0 }
+  }
+}
+
+test "with a northern center, the map's poles and its seam are still hit exactly" (point: Point) {
+  center = at(point.latitude.abs(), point.longitude)
+  aspect = centered_on(center)
+  south_pole = at(center.latitude - 90, center.longitude)
+  expect aspect.place(south_pole).latitude == -90.0
+  expect aspect.place(opposite(south_pole)).latitude == 90.0
+  expect aspect.place(opposite(center)) == Place { latitude: 0.0, longitude: 180.0 }
+}

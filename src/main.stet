@@ -1,7 +1,7 @@
-// tissot PROJECTION [--pole LAT,LON] [--spacing DEGREES] [-o FILE]
+// tissot PROJECTION [--pole LAT,LON | --center LAT,LON] [--spacing DEGREES] [-o FILE]
 import cli
 import io
-import ./aspect { north_pole }
+import ./aspect { Anchor, north_pole }
 import ./grid { Degrees, Grid, Latitude, Longitude, Point, Spacing, vast_spacing }
 import ./projections { Projection }
 import ./report
@@ -13,32 +13,38 @@ import ./study { Study }
 // orthographic and gnomonic.
 data Options {
   projection: Projection,
-  pole: Pole?,  // the point to use as the map's north pole, or an azimuthal map's center
+  pole: GivenPoint?,  // the point to use as the map's north pole, or an azimuthal map's center
+  center: GivenPoint?,  // the point to put in the middle of the whole map, with north up
   spacing: GivenSpacing = GivenSpacing { degrees: 30 },  // between grid points, at least 0.25
   out: cli.File?,  // save the SVG here, instead of printing it
-}
+} where pole is none or center is none, "--center can't be used with --pole"
 
 Options is cli.Cli {
   projection as "PROJECTION",
   pole as "-p --pole LAT,LON",
+  center as "-c --center LAT,LON",
   spacing as "-s --spacing DEGREES",
   out as "-o --out FILE"
 }
 
-data Pole { point: Point }
+fn Options.anchor(self) -> Anchor {
+  if @center is some(center) { :center(center.point) } else { :pole(@pole?.point else north_pole) }
+}
 
-Pole is Shown {
+data GivenPoint { point: Point }
+
+GivenPoint is Shown {
   fn text(self) -> Text { "{@point.latitude},{@point.longitude}" }
 }
 
-Pole is FromText {
+GivenPoint is FromText {
   misfit = "must be like 48.85,2.35: a latitude within 90 and a longitude within 180, to 6 places"
 
-  fn read(text: Str) -> Pole? {
+  fn read(text: Str) -> GivenPoint? {
     (first, second) = text.cut(',')
     latitude = try Latitude.of(try Degrees.read(first.trim()))
     longitude = try Longitude.of(try Degrees.read((try second).trim()))
-    Pole { point: Point { latitude, longitude } }
+    GivenPoint { point: Point { latitude, longitude } }
   }
 }
 
@@ -70,7 +76,7 @@ fn main() -> u8 {
   options = cli.read<Options>("tissot") catch e { return cli.report(e) }
   study = Study {
     projection: options.projection,
-    pole: options.pole?.point else north_pole,
+    anchor: options.anchor(),
     grid: Grid { spacing: options.spacing.degrees },
   }
 

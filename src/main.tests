@@ -17,6 +17,15 @@ test "it prints the report, or saves the same one" with scenarios {
   })
 }
 
+test "a center gives the same report as the pole that it stands for" with scenarios {
+  with_tool(() => {
+    expect run_command("stereographic -c 52,15") == run_command("stereographic -p 52,15")
+    by_pole = run_command("hammer --pole 60,20").stdout
+    expect run_command("hammer --center -30,20").stdout
+      == by_pole.replace("The map&#39;s pole is at 60°N 20°E", "Centered on 30°S 20°E")
+  })
+}
+
 test "a saved map's border is painted after the line that runs along it" with scenarios {
   projection = each("equirectangular", "orthographic", "winkel-tripel")
   with_tool(() => {
@@ -51,6 +60,12 @@ test "a bad command line is refused, and says which part is wrong" with scenario
     ("hammer -p 90.000001,0", "--pole"),
     ("hammer -p 0,-181", "--pole"),
     ("hammer -p 1,2,3", "--pole"),
+    ("hammer -c 45", "--center"),
+    ("hammer -c 90.000001,0", "--center"),
+    ("hammer -c 0,-181", "--center"),
+    ("hammer -c 0.0000001,0", "--center"),
+    ("hammer -c 1,2,3", "--center"),
+    ("hammer --center 52,15 --pole 90,0", "--center"),
   )
 
   with_tool(() => {

@@ -2,7 +2,6 @@
 // has one.
 import markup
 import vectors { vec2 }
-import ./aspect { Aspect }
 import ./figures { Angle, coordinate }
 import ./lines { Line }
 import ./projections { Vec2 }
@@ -65,7 +64,7 @@ pub fn Panel.draw<E>(self, study: Study, top: Int, emit: fn(Html) fails E) {
 
   border = @path(lines.outline(study.projection))
   longest = longest_straight / @pixels_per_unit
-  graticule = lines.graticule(study.projection, Aspect(study.pole), study.grid.spacing, longest)
+  graticule = lines.graticule(study.projection, study.aspect(), study.grid.spacing, longest)
 
   // The map's tint goes under the lines and its border over them, so they're separate paths.
   emit("""

@@ -86,11 +86,10 @@ pub fn write<E>(study: Study, emit: fn(Html) fails E) {
 }
 
 fn subtitle(study: Study) -> Text {
-  pole = figures.position(study.pole)
-  aspect = match study.projection.family {
-    :azimuthal => "Centered on {pole}"
-    :world if study.pole == north_pole => "Normal aspect"
-    :world => "The map's pole is at {pole}"
+  aspect = match (study.anchor, study.projection.family) {
+    (:center(point), _) | (:pole(point), :azimuthal) => "Centered on {figures.position(point)}"
+    (:pole(point), :world) if point == north_pole => "Normal aspect"
+    (:pole(point), :world) => "The map's pole is at {figures.position(point)}"
   }
 
   if study.grid.spacing == vast_spacing { return "{aspect}, with a single grid point." }

@@ -3,7 +3,10 @@ import ./projections { Projection }
 
 fn svg_of(projection: Projection, pole: Point, spacing: Spacing) -> Text {
   var svg = ""
-  write(Study { projection, pole, grid: Grid { spacing } }, piece => svg.add("{piece.xml()}\n"))
+  write(
+    Study { projection, anchor: :pole(pole), grid: Grid { spacing } },
+    piece => svg.add("{piece.xml()}\n"),
+  )
   svg
 }
 

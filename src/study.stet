@@ -1,11 +1,13 @@
 // What the user asked for, and what becomes of each of its grid points.
-import ./aspect { Aspect }
+import ./aspect { Anchor, Aspect }
 import ./grid { Grid, Point }
 import ./indicatrix { Indicatrix }
 import ./projections { Projection, Vec2 }
 import ./survey { Outcome, Reason, survey }
 
-pub data Study { projection: Projection, pole: Point, grid: Grid }
+pub data Study { projection: Projection, anchor: Anchor, grid: Grid }
+
+pub fn Study.aspect(self) -> Aspect { @anchor.aspect(@projection.family) }
 
 // `number` counts from 1, and ties an ellipse to its row in the table.
 pub data Drawn { number: Int, point: Point, center: Vec2, indicatrix: Indicatrix }
@@ -14,7 +16,7 @@ pub data Skipped { number: Int, point: Point, reason: Reason }
 
 spec fn Study.outcome(self, point: Point) -> Outcome {
   opaque
-  survey(@projection, Aspect(@pole), point)
+  survey(@projection, @aspect(), point)
 }
 
 spec fn Study.draws(self, point: Point) -> Bool { @outcome(point) is :drawn(_, _) }
@@ -85,7 +87,7 @@ proof fn counts_grow(study: Study, from: Int, to: Int) {
 pub fn Study.each_drawn<E>(self, handle: fn(Drawn) fails E) -> Int {
   claim if succeeds { result == @drawn_count() }
 
-  aspect = Aspect(@pole)
+  aspect = @aspect()
   var number = 0
   for index in 0..@grid.size() {
     invariant number == @drawn_among(index)
@@ -105,7 +107,7 @@ pub fn Study.each_drawn<E>(self, handle: fn(Drawn) fails E) -> Int {
 pub fn Study.each_skipped<E>(self, handle: fn(Skipped) fails E) -> Int {
   claim if succeeds { result == @skipped_count() }
 
-  aspect = Aspect(@pole)
+  aspect = @aspect()
   var number = 0
   for index in 0..@grid.size() {
     invariant number == index - @drawn_among(index)

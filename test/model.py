@@ -171,11 +171,17 @@ def check_ellipse(name, pole, point, row, group, radius, pixels_per_unit, is_nea
             assert abs(abs(complex(end.real / rx, end.imag / ry)) - 1) < 0.01, row
 
 
-def check(name, pole, spacing, near=0):
+def pole_for(name, pole, center):
+    """A world map's pole is 90° north of its center, which may be on past the North Pole."""
+    lat, lon = map(Decimal, (pole or center).split(","))
+    return lat + (90 if center and name in WORLD else 0), lon
+
+
+def check(name, pole, spacing, near=0, center=None):
     """A point that's within `near` degrees of a cut is given a little more room."""
-    print(name, pole, spacing)
-    report = Report(name, pole, spacing)
-    pole = tuple(map(Decimal, pole.split(",")))
+    print(name, pole, spacing, center)
+    report = Report(name, pole, spacing, center=center)
+    pole = pole_for(name, pole, center)
     for element in report.svg.iter():
         for text in [element.text or "", *element.attrib.values()]:
             assert not re.search(r"(?i)\b(nan|inf|infinity)\b", text), text
@@ -235,6 +241,12 @@ if __name__ == "__main__":
         for pole in ["90,0", "-90,0", "0,0", "30,-150", "45,180", "-33.9,151.2"]:
             for spacing in (15, 28):
                 check(name, pole, spacing)
+        for center in ["52,15", "30,-180", "90,45", "-90,0"]:
+            check(name, None, 30, center=center)
+
+        # These put a grid point just beside each pole of a world map.
+        for center in ["45.000001,45", "45,45.000007", "44.997,44.997"]:
+            check(name, None, 45, near=1, center=center)
         check_beside_cuts(name, (45, -135), (-45, 45), 45)
         check_beside_cuts(name, (-60, 180), (60, 0), 60)
         check_beside_cuts(name, (0, 0), (0, 180), 90)

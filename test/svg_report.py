@@ -6,10 +6,16 @@ import xml.etree.ElementTree as xml
 from decimal import Decimal
 
 
+def run(name, **options):
+    """Leaves out an option whose value is None."""
+    given = [f"--{option}={value}" for option, value in options.items() if value is not None]
+    command = [os.environ["PROGRAM"], name, *given]
+    return subprocess.run(command, check=True, capture_output=True, encoding="utf-8").stdout
+
+
 class Report:
-    def __init__(self, name, pole, spacing):
-        command = [os.environ["PROGRAM"], name, f"--pole={pole}", f"--spacing={spacing}"]
-        self.svg = xml.fromstring(subprocess.run(command, check=True, capture_output=True).stdout)
+    def __init__(self, name, pole, spacing, **options):
+        self.svg = xml.fromstring(run(name, pole=pole, spacing=spacing, **options))
         self.parts = {element.get("id"): element for element in self.svg.iter()}
         self.ellipses = list(self.parts["ellipses"])
         self.measured, self.skipped = (
