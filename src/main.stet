@@ -1,9 +1,11 @@
-// tissot PROJECTION [--pole LAT,LON | --center LAT,LON] [--spacing DEGREES] [-o FILE]
+// tissot PROJECTION [--pole LAT,LON | --center LAT,LON] [--region SOUTH,WEST,NORTH,EAST]
+//   [--spacing DEGREES] [-o FILE]
 import cli
 import io
 import ./aspect { Anchor, north_pole }
 import ./grid { Degrees, Grid, Latitude, Longitude, Point, Spacing, vast_spacing }
 import ./projections { Projection }
+import ./region { Region }
 import ./report
 import ./study { Study }
 
@@ -15,6 +17,7 @@ data Options {
   projection: Projection,
   pole: GivenPoint?,  // the point to use as the map's north pole, or an azimuthal map's center
   center: GivenPoint?,  // the point to put in the middle of the whole map, with north up
+  region: GivenRegion?,  // keep only the grid points in this box, edges included
   spacing: GivenSpacing = GivenSpacing { degrees: 30 },  // between grid points, at least 0.25
   out: cli.File?,  // save the SVG here, instead of printing it
 } where pole is none or center is none, "--center can't be used with --pole"
@@ -23,6 +26,7 @@ Options is cli.Cli {
   projection as "PROJECTION",
   pole as "-p --pole LAT,LON",
   center as "-c --center LAT,LON",
+  region as "-r --region SOUTH,WEST,NORTH,EAST",
   spacing as "-s --spacing DEGREES",
   out as "-o --out FILE"
 }
@@ -42,10 +46,38 @@ GivenPoint is FromText {
 
   fn read(text: Str) -> GivenPoint? {
     (first, second) = text.cut(',')
-    latitude = try Latitude.of(try Degrees.read(first.trim()))
-    longitude = try Longitude.of(try Degrees.read((try second).trim()))
-    GivenPoint { point: Point { latitude, longitude } }
+    GivenPoint { point: try read_point(first, try second) }
   }
+}
+
+fn read_point(latitude: Str, longitude: Str) -> Point? {
+  Point {
+    latitude: try Latitude.of(try Degrees.read(latitude.trim())),
+    longitude: try Longitude.of(try Degrees.read(longitude.trim())),
+  }
+}
+
+data GivenRegion { box: Region }
+
+GivenRegion is Shown {
+  fn text(self) -> Text { "{@box.south},{@box.west},{@box.north},{@box.east}" }
+}
+
+GivenRegion is FromText {
+  misfit = "must be like 35,-10,70,40: latitudes within 90 and longitudes within 180, to 6 places"
+
+  fn read(text: Str) -> GivenRegion? {
+    [first, second, third, fourth] = text.split(',').list() else return none
+    Point { latitude: south, longitude: west } = try read_point(first, second)
+    Point { latitude: north, longitude: east } = try read_point(third, fourth)
+    GivenRegion { box: Region { south, west, north, east } }
+  }
+}
+
+fn region_fault(region: Region, grid: Grid) -> LogLine? {
+  if region.south > region.north { return "--region has SOUTH above NORTH" }
+  if region.count_points(grid) == 0 { return "--region has no grid point at this spacing" }
+  none
 }
 
 // The limit has to apply to numbers that Degrees can't hold too, such as 1e-7 and 1e13.
@@ -74,12 +106,13 @@ fn is_vast(text: Str) -> Bool {
 
 fn main() -> u8 {
   options = cli.read<Options>("tissot") catch e { return cli.report(e) }
-  study = Study {
-    projection: options.projection,
-    anchor: options.anchor(),
-    grid: Grid { spacing: options.spacing.degrees },
+  grid = Grid { spacing: options.spacing.degrees }
+  region = options.region?.box
+  if region is some(box) and region_fault(box, grid) is some(fault) {
+    return cli.report(cli.invalid("tissot", fault))
   }
 
+  study = Study { projection: options.projection, anchor: options.anchor(), grid, region }
   io.save_or_print(options.out?.path(), add => report.write(study, piece => {
     add(piece.xml())
     add("\n")

@@ -66,11 +66,35 @@ test "a bad command line is refused, and says which part is wrong" with scenario
     ("hammer -c 0.0000001,0", "--center"),
     ("hammer -c 1,2,3", "--center"),
     ("hammer --center 52,15 --pole 90,0", "--center"),
+    ("hammer -r 0,0,30", "--region"),
+    ("hammer -r 0,0,30,30,30", "--region"),
+    ("hammer -r 0,,30,30", "--region"),
+    ("hammer -r 0,0,30,east", "--region"),
+    ("hammer -r -90.000001,0,30,30", "--region"),
+    ("hammer -r 0,-181,30,30", "--region"),
+    ("hammer -r 0,0,91,30", "--region"),
+    ("hammer -r 0,0,30,180.000001", "--region"),
+    ("hammer -r 0,0,30,30.0000001", "--region"),
+    ("hammer -r 30,0,0,30", "--region has SOUTH above NORTH"),
+    ("hammer -r 0,0,1,1 -s 0.1", "--spacing"),
   )
 
   with_tool(() => {
     refused = run_command(arguments)
     expect refused.exit_code == 2 and refused.stdout == "" and refused.stderr.contains(part)
+  })
+}
+
+test "a region with no grid point is refused, and nothing is written" with scenarios {
+  with_tool(() => {
+    refusal = "tissot: --region has no grid point at this spacing (see --help)\n"
+    for out in ["", " -o old.svg"] {
+      expect run_command("mollweide --region 35,5,55,25{out}")
+        == CommandResult { exit_code: 2, stderr: refusal }
+    }
+
+    expect read_file("old.svg") == "an earlier report"
+    expect run_command("mollweide --region 35,5,55,25 -s 10").stdout.count("<ellipse ") == 4
   })
 }
 

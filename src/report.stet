@@ -3,14 +3,16 @@ import markup
 import ./area { Area }
 import ./aspect { north_pole }
 import ./figures
-import ./grid { vast_spacing }
+import ./grid { Point, vast_spacing }
 import ./map { Band, Panel }
+import ./region { Region }
 import ./study { Study }
 import ./tables { Layout }
 
 // In pixels.
 const margin = 40
 const heading_height = 84
+const region_line_height = 20
 const key_height = 110
 
 type Page { width: Int, height: Int, key_top: Int, measured: Layout, skipped: Layout }
@@ -24,11 +26,11 @@ spec fn Page.picture(self) -> Area {
   Area { left: 0, top: 0, right: map.width, bottom: @key_top + key_height }
 }
 
-fn Page.new(map_height: Int, drawn_count: Int, skipped_count: Int) -> Page {
-  require map_height >= 0, drawn_count >= 0, skipped_count >= 0
+fn Page.new(map_bottom: Int, drawn_count: Int, skipped_count: Int) -> Page {
+  require map_bottom >= 0, drawn_count >= 0, skipped_count >= 0
 
   // The picture and both tables are on the page, and none covers another.
-  claim result.key_top >= heading_height + map_height and result.contains(result.picture())
+  claim result.key_top >= map_bottom and result.contains(result.picture())
   claim result.contains(result.measured.area()) and result.contains(result.skipped.area())
   claim result.measured.area().is_apart_from(result.picture())
   claim result.skipped.area().is_apart_from(result.picture())
@@ -36,7 +38,7 @@ fn Page.new(map_height: Int, drawn_count: Int, skipped_count: Int) -> Page {
 
   claim result.measured.row_count == drawn_count and result.skipped.row_count == skipped_count
 
-  key_top = heading_height + map_height
+  key_top = map_bottom
   skipped = tables.skipped_layout(skipped_count, margin, key_top + key_height)
   measured =
     tables.measured_layout(drawn_count, map.width + margin / 2, margin, skipped.area().bottom)
@@ -46,8 +48,8 @@ fn Page.new(map_height: Int, drawn_count: Int, skipped_count: Int) -> Page {
 
 // Passes the SVG to `emit` a piece at a time.
 pub fn write<E>(study: Study, emit: fn(Html) fails E) {
-  // Every grid point appears exactly once, as an ellipse with its row or as a skipped point. An
-  // ellipse and its row are made from the same figures.
+  // Each of the region's grid points appears exactly once, as an ellipse with its row or as a
+  // skipped point, and no other does. An ellipse and its row are made from the same figures.
   claim before map.write_ellipse(drawn, _, _) {
     study.is_nth_drawn(drawn, map.write_ellipse.calls.size + 1)
   }
@@ -68,9 +70,10 @@ pub fn write<E>(study: Study, emit: fn(Html) fails E) {
 
   panel = Panel(study)
   drawn_count = study.count_drawn()
-  skipped_count = study.grid.size() - drawn_count
+  skipped_count = study.extent().count_points(study.grid) - drawn_count
+  map_top = heading_height + if study.region is none { 0 } else { region_line_height }
   Page { width, height, key_top, measured, skipped } =
-    Page(panel.height, drawn_count, skipped_count)
+    Page(map_top + panel.height, drawn_count, skipped_count)
   emit("""
     <svg xmlns="http://www.w3.org/2000/svg" width="{width}" height="{height}" viewBox="0 0 {width} {height}" font-family="Helvetica, Arial, sans-serif" font-size="12" fill="#22303f">
     <title>Distortion of the {study.projection.title} projection</title>
@@ -78,7 +81,11 @@ pub fn write<E>(study: Study, emit: fn(Html) fails E) {
     <text x="{margin}" y="52" font-size="26" font-weight="bold">{study.projection.title}</text>
     <text x="{margin}" y="76" font-size="14">{subtitle(study)}</text>
     """)
-  panel.draw(study, heading_height, emit)
+  if study.region is some(region) {
+    emit("<text x=\"{margin}\" y=\"94\" font-size=\"14\">{region_line(region)}</text>")
+  }
+
+  panel.draw(study, map_top, emit)
   emit(key(panel, key_top))
   tables.write_measured(study, measured, emit)
   tables.write_skipped(study, skipped, emit)
@@ -94,6 +101,20 @@ fn subtitle(study: Study) -> Text {
 
   if study.grid.spacing == vast_spacing { return "{aspect}, with a single grid point." }
   "{aspect}, with a grid point every {figures.degrees(study.grid.spacing)}."
+}
+
+fn region_line(region: Region) -> Text {
+  from = Point { latitude: region.south, longitude: region.west }
+  to = Point { latitude: region.north, longitude: region.east }
+
+  // Anywhere else 180° has no side, but "180° to 180°" would be one meridian.
+  longitudes = if region.west == -180 and region.east == 180 {
+    "180°W to 180°E"
+  } else {
+    "{figures.longitude(from)} to {figures.longitude(to)}"
+  }
+
+  "The region is {figures.latitude(from)} to {figures.latitude(to)}, and east from {longitudes}."
 }
 
 fn key(panel: Panel, top: Int) -> Html {

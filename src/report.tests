@@ -1,10 +1,10 @@
 import ./grid { Grid, Point, Spacing }
 import ./projections { Projection }
 
-fn svg_of(projection: Projection, pole: Point, spacing: Spacing) -> Text {
+fn svg_of(projection: Projection, pole: Point, spacing: Spacing, region: Region? = none) -> Text {
   var svg = ""
   write(
-    Study { projection, anchor: :pole(pole), grid: Grid { spacing } },
+    Study { projection, anchor: :pole(pole), grid: Grid { spacing }, region },
     piece => svg.add("{piece.xml()}\n"),
   )
   svg
@@ -79,4 +79,49 @@ test "every grid point appears exactly once, and no number is NaN or infinite" (
   skipped = rows(svg, "skipped").map(row => "{row[0]} {row[1]}")
   expect (ellipses + skipped).sorted() == expected.sorted()
   expect not svg.contains("NaN") and not svg.contains("Infinity")
+}
+
+test "the heading names the region" {
+  (region, words) = each(
+    (
+      Region { south: -7.5, west: 170, north: 70, east: -180 },
+      "7.5°S to 70°N, and east from 170°E to 180°",
+    ),
+    (
+      Region { south: 0, west: -180, north: 90, east: 180 },
+      "0° to 90°N, and east from 180°W to 180°E",
+    ),
+  )
+
+  expect svg_of(:hammer, north_pole, 30, region).contains(">The region is {words}.<")
+}
+
+test "a region's report has the whole report's rows for its own points, numbered from 1" (
+  projection: Projection,
+  pole: Point,
+  latitudes: (Fifteens, Fifteens),
+  longitudes: (Fifteens, Fifteens),
+) {
+  region = Region {
+    south: grid.Degrees(15) * min(latitudes.0, latitudes.1),
+    west: grid.Degrees(30) * longitudes.0,
+    north: grid.Degrees(15) * max(latitudes.0, latitudes.1),
+    east: grid.Degrees(30) * longitudes.1,
+  }
+
+  points = Grid { spacing: 30 }
+  inside = List
+    .filled_by(points.size(), at => points.point(at))
+    .filter(point => region.contains(point))
+    .map(point => figures.position(point))
+  whole = svg_of(projection, pole, 30)
+  var measured = rows(whole, "measured").filter(row => inside.has("{row[1]} {row[2]}"))
+  for at in 0..measured.size { measured[at][0] = "{at + 1}" }
+
+  part = svg_of(projection, pole, 30, region)
+  expect rows(part, "measured") == measured
+  expect rows(part, "ellipses").map(row => row.join(" "))
+    == measured.map(row => "{row[1]} {row[2]} {row[0]}")
+  expect rows(part, "skipped")
+    == rows(whole, "skipped").filter(row => inside.has("{row[0]} {row[1]}"))
 }

@@ -85,9 +85,9 @@ def check_table(report, table, headers, boxes):
     assert order == sorted(set(order))
 
 
-def check(name, pole, spacing):
-    print(name, pole, spacing)
-    report = Report(name, pole, spacing)
+def check(name, pole, spacing, region=None):
+    print(name, pole, spacing, region)
+    report = Report(name, pole, spacing, region=region)
     boxes = dict(shapes(report.svg))
     check_nothing_is_hidden(report.svg, boxes)
     figures = ["Meridian", "Parallel", "Area scale", "Angular error"]
@@ -117,3 +117,5 @@ if __name__ == "__main__":
     check("mollweide", "89.999999,-179.999999", "29.999999")
     check("azimuthal-equidistant", "45,-135.000001", 45)
     check("orthographic", "0.000001,0", 10)
+    region = "-89.999999,-179.999999,-29.999999,-100.000001"
+    check("mollweide", "-89.999999,-179.999999", "29.999999", region)
