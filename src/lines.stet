@@ -1,5 +1,6 @@
 // The lines of the map, as runs of positions in the projection's own units.
 import ./aspect { Aspect }
+import ./closeup { Closeup }
 import ./grid { Degrees, Point, Spacing }
 import ./projections { Place, Projection, Vec2 }
 
@@ -28,22 +29,25 @@ pub fn outline(projection: Projection) -> Line {
 }
 
 // A fine grid gets a line only at every few of its meridians and parallels.
-const least_line_spacing: Degrees = 10
+const least_line_spacing = 10.0
 
 // How far the middle of a stretch may be from the middle of the piece that's drawn for it, as a
 // share of the longest piece.
 const stray_share = 0.01
 
 // Returns the earth's meridians and parallels, broken wherever they leave the map or cross a cut.
-// No straight piece is longer than `longest`.
+// No straight piece is longer than `longest`. With a closeup, what's well outside it is left out.
 pub fn graticule(
   projection: Projection,
   aspect: Aspect,
   spacing: Spacing,
   longest: F64,
+  closeup: Closeup? = none,
 ) -> List<Line> {
-  gap = spacing * least_line_spacing.units.ceil_div(spacing.units)
-  var tracer = Tracer { projection, aspect, longest }
+  least_gap = Degrees.from_float(least_line_spacing / (closeup?.enlargement else 1.0), :up)
+    else panic("no picture is reduced")
+  gap = spacing * least_gap.units.ceil_div(spacing.units)
+  var tracer = Tracer { projection, aspect, longest, closeup }
   last = Degrees(180).units / gap.units
   for step in -last..=last {
     angle = gap * step
@@ -59,7 +63,13 @@ type Course = meridian(longitude: Degrees) | parallel(latitude: Degrees)
 // `along` is the coordinate that changes on the course. `position` is none if it's off the map.
 type Stop { along: Degrees, place: Place, position: Vec2? }
 
-type Tracer { projection: Projection, aspect: Aspect, longest: F64, lines: List<Line> = [] }
+type Tracer {
+  projection: Projection,
+  aspect: Aspect,
+  longest: F64,
+  closeup: Closeup? = none,
+  lines: List<Line> = [],
+}
 
 fn Tracer.follow(edit self, course: Course) {
   end = if course is :meridian(_) { 90 } else { 180 }
@@ -86,10 +96,12 @@ fn Tracer.join(edit self, course: Course, from: Stop, to: Stop) {
   crosses_seam =
     @projection.family is :world and (to.place.longitude - from.place.longitude).abs() > 180.0
   if (from.position, middle.position, to.position) is (some(start), some(halfway), some(end))
-      and not crosses_seam
-      and @is_straight(start, halfway, end) {
-    @add(start, end)
-    return
+      and not crosses_seam {
+    if @is_out_of_sight(start, halfway, end) { return }
+    if is_straight(start, halfway, end, @longest) {
+      @add(start, end)
+      return
+    }
   }
 
   if middle.along == from.along { return }
@@ -98,9 +110,18 @@ fn Tracer.join(edit self, course: Course, from: Stop, to: Stop) {
 }
 
 // Being short isn't enough, since a line can turn a sharp corner beside a map's pole.
-fn Tracer.is_straight(self, start: Vec2, halfway: Vec2, end: Vec2) -> Bool {
+fn is_straight(start: Vec2, halfway: Vec2, end: Vec2, longest: F64) -> Bool {
   stray = halfway - (start + end) / 2.0
-  (end - start).length() <= @longest and stray.length() <= stray_share * @longest
+  (end - start).length() <= longest and stray.length() <= stray_share * longest
+}
+
+// A stretch that the whole map would draw straight keeps to within a few strays of its piece, so it
+// can't come into the picture from farther away than that.
+fn Tracer.is_out_of_sight(self, start: Vec2, halfway: Vec2, end: Vec2) -> Bool {
+  closeup = @closeup else return false
+  longest = @longest * closeup.enlargement
+  is_straight(start, halfway, end, longest)
+    and not closeup.is_near(halfway, (end - start).length() + 5.0 * stray_share * longest)
 }
 
 fn Tracer.add(edit self, start: Vec2, end: Vec2) {

@@ -26,6 +26,16 @@ test "a center gives the same report as the pole that it stands for" with scenar
   })
 }
 
+test "a small region's ellipses are large enough to show their numbers" with scenarios {
+  with_tool(() => {
+    expect run_command("hammer -c 46.75,8.25 -r 45.75,6,47.75,10.5 -s 0.25 -o alps.svg")
+      == CommandResult {}
+    svg = read_file("alps.svg") else panic("the map was saved")
+    expect svg.count("<ellipse ") == 171 and svg.count("</text></g>\n<g transform") == 170
+    expect svg.contains(">171</text></g>")
+  })
+}
+
 test "a saved map's border is painted after the line that runs along it" with scenarios {
   projection = each("equirectangular", "orthographic", "winkel-tripel")
   with_tool(() => {

@@ -2,6 +2,7 @@
 // has one.
 import markup
 import vectors { vec2 }
+import ./closeup { Closeup }
 import ./figures { Angle, coordinate }
 import ./lines { Line }
 import ./projections { Vec2 }
@@ -9,6 +10,7 @@ import ./study { Drawn, Study }
 
 // In pixels. The padding leaves room for the ellipses that hang over the outline.
 pub const width = 1040
+pub const frame_indent = 10  // keeps an enlarged picture's frame off the page's edge
 const max_height = 840
 const padding = 40
 const longest_straight = 10.0
@@ -17,6 +19,9 @@ const least_numbered_radius = 5.0
 // An undistorted ellipse's radius is this share of the spacing, or of `widest_spacing` if less.
 const radius_share = 0.2
 const widest_spacing = 30.0
+
+// In pixels. Only an enlarged picture's ellipses would be larger.
+const max_radius = 40.0
 
 pub const opacity = 0.75
 
@@ -35,26 +40,44 @@ pub fn band(angular_error: Angle) -> Band {
 }
 
 // How the map fits on the page. `radius` is that of an undistorted ellipse, in pixels.
-pub type Panel { pub readonly height: Int, pub readonly radius: F64, pixels_per_unit: F64 }
+pub type Panel {
+  pub readonly height: Int,
+  pub readonly radius: F64,
+  pixels_per_unit: F64,
+  closeup: Closeup?,
+}
 
 pub fn Panel.new(study: Study) -> Panel {
   // Every map is symmetric about its origin.
   var reach = vec2(0.0, 0.0)
   for position in lines.outline(study.projection) { reach = reach.max(position.abs()) }
-  pixels_per_unit = min(F64(width / 2 - padding) / reach.x, F64(max_height / 2 - padding) / reach.y)
-  half_height = (reach.y * pixels_per_unit).round().to_int() else panic("the outline is finite")
+  whole_scale = min(F64(width / 2 - padding) / reach.x, F64(max_height / 2 - padding) / reach.y)
+  half_height = (reach.y * whole_scale).round().to_int() else panic("the outline is finite")
+  height = 2 * (half_height + padding)
+  closeup = closeup_of(study, vec2(F64(width), F64(height)) / (2.0 * whole_scale))
+  pixels_per_unit = whole_scale * (closeup?.enlargement else 1.0)
   arc = min(F64(study.grid.spacing), widest_spacing) * radius_share
-  Panel {
-    height: 2 * (half_height + padding),
-    radius: arc.to_radians() * pixels_per_unit,
-    pixels_per_unit,
-  }
+  radius = min(arc.to_radians() * pixels_per_unit, max_radius)
+  Panel { height, radius, pixels_per_unit, closeup }
 }
+
+fn closeup_of(study: Study, whole_reach: Vec2) -> Closeup? {
+  if study.region is none { return none }
+  var low = vec2(F64.infinity(), F64.infinity()), high = -low
+  count = study.each_drawn(drawn => {
+    low = low.min(drawn.center)
+    high = high.max(drawn.center)
+  })
+
+  if count < 2 { none } else { Closeup.around(low, high, whole_reach) }
+}
+
+pub fn Panel.is_enlarged(self) -> Bool { @closeup is not none }
 
 // Whether the ellipses are large enough to show the numbers of their rows.
 pub fn Panel.is_numbered(self) -> Bool { @radius >= least_numbered_radius }
 
-// Draws the panel with its top at `top`. An inner <svg> cuts off ellipses that outgrow the panel.
+// Draws the panel with its top at `top`. An inner <svg> cuts off whatever outgrows the panel.
 pub fn Panel.draw<E>(self, study: Study, top: Int, emit: fn(Html) fails E) {
   claim before write_ellipse(drawn, _, _) {
     study.is_nth_drawn(drawn, write_ellipse.calls.size + 1)
@@ -64,15 +87,22 @@ pub fn Panel.draw<E>(self, study: Study, top: Int, emit: fn(Html) fails E) {
 
   border = @path(lines.outline(study.projection))
   longest = longest_straight / @pixels_per_unit
-  graticule = lines.graticule(study.projection, study.aspect(), study.grid.spacing, longest)
+  graticule =
+    lines.graticule(study.projection, study.aspect(), study.grid.spacing, longest, @closeup)
+  emit(
+    if @is_enlarged() {
+      "<svg id=\"map\" y=\"{top}\" width=\"{width}\" height=\"{@height}\" x=\"{frame_indent}\">"
+    } else {
+      "<svg id=\"map\" y=\"{top}\" width=\"{width}\" height=\"{@height}\">"
+    }
+  )
 
   // The map's tint goes under the lines and its border over them, so they're separate paths.
   emit("""
-    <svg id="map" y="{top}" width="{width}" height="{@height}">
     <g transform="translate({width / 2} {@height / 2})">
     <path d="{border}Z" fill="#f2f6fa"/>
     <path id="graticule" d="{graticule.map(line => @path(line)).join("")}" fill="none" stroke="#8fa3b8" stroke-width="0.6"/>
-    <path id="outline" d="{border}Z" fill="none" stroke="#33475b" stroke-width="1.2"/>
+    <path id="outline" d="{border}Z" fill="none" stroke="#33475b" stroke-width="1.2"/>{@frame()}
     <g id="ellipses" stroke="#22303f" stroke-width="{figures.radius(min(@radius / 16.0, 0.8))}" text-anchor="middle">
     """)
   _ = study.each_drawn(drawn => write_ellipse(drawn, self, emit))
@@ -83,8 +113,22 @@ fn write_ellipse<E>(drawn: Drawn, panel: Panel, emit: fn(Html) fails E) {
   emit(panel.ellipse(drawn))
 }
 
+// Its outer edge is the panel's, where the picture is cut off.
+fn Panel.frame(self) -> Html {
+  if not @is_enlarged() { return "" }
+  corner = vec2(F64(width - 1), F64(@height - 1)) / 2.0
+  """
+    <rect id="frame" x="{coordinate(-corner.x)}" y="{coordinate(-corner.y)}" width="{width - 1}" height="{@height - 1}" fill="none" stroke="#33475b" stroke-width="1"/>
+    """
+}
+
+// Returns a position's distance from the middle of the picture.
+fn Panel.pixels(self, position: Vec2) -> Vec2 {
+  (position - (@closeup?.middle else Vec2.zero())) * @pixels_per_unit
+}
+
 fn Panel.path(self, line: Line) -> Text {
-  "M" + line.map(position => pair(position * @pixels_per_unit)).join("L")
+  "M" + line.map(position => pair(@pixels(position))).join("L")
 }
 
 // The solid arm points north along the meridian, and the pale one east along the parallel.
@@ -93,7 +137,7 @@ fn Panel.ellipse(self, drawn: Drawn) -> Html {
   color = band(figures.angle(shape.angular_error)).color
   major = figures.radius(shape.major * @radius)
   minor = figures.radius(shape.minor * @radius)
-  var group: Html = "<g transform=\"translate({pair(drawn.center * @pixels_per_unit)})\">"
+  var group: Html = "<g transform=\"translate({pair(@pixels(drawn.center))})\">"
   group.add("<title>{figures.position(drawn.point)}</title>")
   group.add(
     "<ellipse rx=\"{major}\" ry=\"{minor}\" transform=\"rotate({coordinate(-shape.heading)})\" fill=\"{color}\" fill-opacity=\"{opacity}\"/>"

@@ -15,6 +15,9 @@ const heading_height = 84
 const region_line_height = 20
 const key_height = 110
 
+// The key's circle can reach above the key, where a whole map has only padding.
+const gap_below_frame = 32
+
 type Page { width: Int, height: Int, key_top: Int, measured: Layout, skipped: Layout }
 
 spec fn Page.contains(self, part: Area) -> Bool {
@@ -23,7 +26,7 @@ spec fn Page.contains(self, part: Area) -> Bool {
 
 // The heading, the map and the key.
 spec fn Page.picture(self) -> Area {
-  Area { left: 0, top: 0, right: map.width, bottom: @key_top + key_height }
+  Area { left: 0, top: 0, right: map.frame_indent + map.width, bottom: @key_top + key_height }
 }
 
 fn Page.new(map_bottom: Int, drawn_count: Int, skipped_count: Int) -> Page {
@@ -72,8 +75,8 @@ pub fn write<E>(study: Study, emit: fn(Html) fails E) {
   drawn_count = study.count_drawn()
   skipped_count = study.extent().count_points(study.grid) - drawn_count
   map_top = heading_height + if study.region is none { 0 } else { region_line_height }
-  Page { width, height, key_top, measured, skipped } =
-    Page(map_top + panel.height, drawn_count, skipped_count)
+  map_bottom = map_top + panel.height + if panel.is_enlarged() { gap_below_frame } else { 0 }
+  Page { width, height, key_top, measured, skipped } = Page(map_bottom, drawn_count, skipped_count)
   emit("""
     <svg xmlns="http://www.w3.org/2000/svg" width="{width}" height="{height}" viewBox="0 0 {width} {height}" font-family="Helvetica, Arial, sans-serif" font-size="12" fill="#22303f">
     <title>Distortion of the {study.projection.title} projection</title>

@@ -129,7 +129,7 @@ def on_page(text):
     return complex(x, -y)
 
 
-def check_ellipse(name, pole, point, row, group, radius, pixels_per_unit, is_near_cut):
+def check_ellipse(name, pole, point, row, group, radius, pixels_per_unit, is_near_cut, middle=0):
     x, y = project(name, *oblique(pole, point))
 
     def slope(**step):
@@ -153,7 +153,7 @@ def check_ellipse(name, pole, point, row, group, radius, pixels_per_unit, is_nea
 
     # The drawn ellipse has those axes, and the ends of both arms lie on it.
     _, ellipse, north_arm, east_arm = group[:4]
-    assert abs(on_page(group.get("transform")) - complex(x, y) * pixels_per_unit) < 0.1
+    assert abs(on_page(group.get("transform")) - (complex(x, y) - middle) * pixels_per_unit) < 0.1
     assert float(east_arm.get("stroke-opacity")) < float(north_arm.get("stroke-opacity", 1))
     rx, ry = float(ellipse.get("rx")), float(ellipse.get("ry"))
     ends = on_page(north_arm.get("d")), on_page(east_arm.get("d"))
