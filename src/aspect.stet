@@ -1,7 +1,7 @@
 // Turns the earth so that a chosen point becomes the map's north pole.
 import vectors { vec2, vec3 }
 import extra/space { direction_from_degrees }
-import ./grid { Degrees, Longitude, Point }
+import ./grid { Degrees, Point }
 import ./projections { Family, Place, Vec2 }
 
 type Vec3 = vectors.Vec3<F64>
@@ -9,6 +9,11 @@ type Vec3 = vectors.Vec3<F64>
 // Turning the earth is off by up to about 1e-13 degrees. Rounding to this many places puts a point
 // that's exactly on a pole or a horizon back on it.
 const kept_places = 12
+
+// An enlarged picture follows its lines to places that lie between the values of Degrees.
+pub type FineDegrees = Decimal(12)
+
+pub fn fine(angle: Degrees) -> FineDegrees { FineDegrees.units(angle.units * 1_000_000) }
 
 pub const north_pole = Point { latitude: 90, longitude: 0 }
 
@@ -19,18 +24,18 @@ pub fn Anchor.aspect(self, family: Family) -> Aspect {
   match (self, family) {
     (:pole(point), _) | (:center(point), :azimuthal) => Aspect(point)
     (:center(point), :world) =>
-      tilted(Pole { latitude: point.latitude + 90, longitude: point.longitude })
+      tilted(Pole { latitude: fine(point.latitude + 90), longitude: fine(point.longitude) })
   }
 }
 
 // The middle of a world map is 90° back down its pole's meridian. To put that north of the equator,
 // the latitude goes above 90, which carries on over the North Pole and down the other side.
-type Pole { latitude: Degrees, longitude: Longitude }
+type Pole { latitude: FineDegrees, longitude: FineDegrees }
 
 pub type Aspect { pole: Pole, tilt: space.Mat3<F64> }
 
 pub fn Aspect.new(pole: Point) -> Aspect {
-  tilted(Pole { latitude: pole.latitude, longitude: pole.longitude })
+  tilted(Pole { latitude: fine(pole.latitude), longitude: fine(pole.longitude) })
 }
 
 fn tilted(pole: Pole) -> Aspect {
@@ -40,7 +45,11 @@ fn tilted(pole: Pole) -> Aspect {
 }
 
 pub fn Aspect.place(self, point: Point) -> Place {
-  up = @turned(point)
+  @place_at(fine(point.latitude), fine(point.longitude))
+}
+
+pub fn Aspect.place_at(self, latitude: FineDegrees, longitude: FineDegrees) -> Place {
+  up = @turned(latitude, longitude)
   Place { latitude: degrees_of(vec2(up.xy().length(), up.z)), longitude: degrees_of(up.xy()) }
 }
 
@@ -49,7 +58,7 @@ pub fn Aspect.place(self, point: Point) -> Place {
 pub fn Aspect.true_east(self, point: Point, place: Place) -> Vec2 {
   proved require identical(place, @place(point))
 
-  east = @tilt.apply(east_at(F64(point.longitude - @pole.longitude)))
+  east = @tilt.apply(east_at(F64(fine(point.longitude) - @pole.longitude)))
   map_east = east_at(place.longitude)
   map_north = up_at(place).cross(map_east)
   vec2(east.dot(map_east), east.dot(map_north))
@@ -58,19 +67,19 @@ pub fn Aspect.true_east(self, point: Point, place: Place) -> Vec2 {
 // Returns the point as a unit vector whose z is toward the map's pole. Beside that pole or the
 // point opposite it, x and y are tiny, and the map multiplies any error in their direction by its
 // huge scale there. So the work starts from the nearer of the two, and keeps all of their digits.
-fn Aspect.turned(self, point: Point) -> Vec3 {
-  east = point.longitude - @pole.longitude
+fn Aspect.turned(self, latitude: FineDegrees, longitude: FineDegrees) -> Vec3 {
+  east = longitude - @pole.longitude
   half_turns = east.div(180, :half_even).to_int(:half_even)
-  rest = east - Degrees(180) * half_turns
-  if half_turns % 2 == 0 { return @reach(point.latitude, rest) }
+  rest = east - FineDegrees(180) * half_turns
+  if half_turns % 2 == 0 { return @reach(latitude, rest) }
 
   // Negating would make a y of -0, and draw a meridian that's on the seam down the western edge.
-  vec3(0.0, 0.0, 0.0) - @reach(-point.latitude, rest)
+  vec3(0.0, 0.0, 0.0) - @reach(-latitude, rest)
 }
 
 // Goes from the pole along its meridian to `latitude`, and then by a chord of that parallel to
 // `east` degrees from it. With no chord, y is exactly 0, so a point on the seam stays on it.
-fn Aspect.reach(self, latitude: Degrees, east: Degrees) -> Vec3 {
+fn Aspect.reach(self, latitude: FineDegrees, east: FineDegrees) -> Vec3 {
   down = exact_direction(@pole.latitude - latitude)
   half = direction_from_degrees(F64(east) / 2.0)
   chord = vec3(-half.y, half.x, 0.0) * (2.0 * exact_direction(latitude).x * half.y)
@@ -79,9 +88,9 @@ fn Aspect.reach(self, latitude: Degrees, east: Degrees) -> Vec3 {
 
 // Takes off the quarter turns as decimals, since a float near 90 or 180 has lost the digits of
 // what's left.
-fn exact_direction(angle: Degrees) -> Vec2 {
+fn exact_direction(angle: FineDegrees) -> Vec2 {
   quarters = angle.div(90, :half_even).to_int(:half_even)
-  var direction = direction_from_degrees(F64(angle - Degrees(90) * quarters))
+  var direction = direction_from_degrees(F64(angle - FineDegrees(90) * quarters))
   for _ in 0..quarters.floor_mod(4) { direction = direction.perpendicular() }
   direction
 }

@@ -1,6 +1,7 @@
 import math { pi }
+import vectors { vec2 }
 import ./aspect { north_pole }
-import ./grid { Latitude, Longitude }
+import ./grid { Latitude, Longitude, Point }
 
 fn length(line: Line) -> F64 {
   var total = 0.0
@@ -122,4 +123,108 @@ test "a line is drawn where it really goes, even through or beside a map's poles
 test "a parallel that doubles back beside Mollweide's pole is followed to its turn" {
   aspect = Aspect(Point { latitude: 0, longitude: 0.124985 })
   check_line(:mollweide, aspect, :parallel(0.05), -179.875015)
+}
+
+type Enlargement = Int where 2 <= it <= 100
+
+// Like `check_line`, in a picture that's enlarged about the course's point at `around`. The course
+// is tried out to 0.00006°, 0.006° and 0.6° from there, since it may be moving very fast.
+fn check_enlarged_line(
+  projection: Projection,
+  aspect: Aspect,
+  course: Course,
+  around: Degrees,
+  times: Enlargement,
+) {
+  middle = true_position(projection, aspect, course, around) else return
+  enlargement = F64(times)
+  small_pixel = pixel / enlargement
+  closeup = Closeup { middle, reach: vec2(520.0, 420.0) * small_pixel, enlargement }
+  var tracer = Tracer { projection, aspect, longest: 10.0 * small_pixel, closeup }
+  tracer.follow(course)
+  var border = enlarged_outline(projection, 10.0 * small_pixel)
+  border.push(border[0])
+  drawn = tracer.lines + [border]
+  for step in [Degrees(0.000002), Degrees(0.0002), Degrees(0.02)] {
+    for count in -30..=30 {
+      position = true_position(projection, aspect, course, around + step * count) else continue
+      if closeup.is_near(position, 0.0) { expect passes(drawn, position, small_pixel / 4.0) }
+    }
+  }
+
+  // A gap can be too short for those to find. The line may only stop at the border or its own end.
+  last = Degrees(if course is :meridian(_) { 90 } else { 180 })
+  ends = [-last, last].filter_map(along => true_position(projection, aspect, course, along))
+  for line in tracer.lines {
+    for stop in [line[0], line[line.size - 1]].filter(stop => closeup.is_near(stop, 0.0)) {
+      expect passes([border], stop, small_pixel / 4.0)
+        or ends.any(end => (end - stop).length() <= small_pixel / 4.0)
+    }
+  }
+}
+
+fn true_position(projection: Projection, aspect: Aspect, course: Course, along: Degrees) -> Vec2? {
+  place = aspect.place(match course {
+    :meridian(longitude) => Point { latitude: try Latitude.of(along), longitude }
+    :parallel(latitude) => Point { latitude, longitude: try Longitude.of(along) }
+  })
+
+  if projection.is_in_frame(place) { projection.project(place) } else { none }
+}
+
+test "an enlarged line is as true to the pixel, even through or beside a map's poles" (
+  projection: Projection,
+  pole: Point,
+  misses: i8,
+  elsewhere: Point,
+  times: Enlargement,
+) {
+  opposite = Point {
+    latitude: -pole.latitude,
+    longitude: if pole.longitude > 0 { pole.longitude - 180 } else { pole.longitude + 180 },
+  }
+
+  for point in [pole, opposite, elsewhere] {
+    for miss in [Degrees(0), Degrees(0.0001) * Int(misses), Degrees(0.01) * Int(misses)] {
+      if Longitude.of(point.longitude + miss) is some(longitude) {
+        check_enlarged_line(projection, Aspect(pole), :meridian(longitude), point.latitude, times)
+      }
+
+      if Latitude.of(point.latitude + miss) is some(latitude) {
+        check_enlarged_line(projection, Aspect(pole), :parallel(latitude), point.longitude, times)
+      }
+    }
+  }
+}
+
+test "an enlarged line has no gaps where it sweeps round beside the point opposite the center" {
+  aspect = Aspect(Point { latitude: 45.01, longitude: 10 })
+  check_enlarged_line(:azimuthal_equidistant, aspect, :parallel(-45), -170, 100)
+}
+
+test "an enlarged picture has a line that only just dips into the map's frame" {
+  // The equator is in the frame for under a degree either side of 1°E.
+  aspect = Aspect(Point { latitude: 64.998, longitude: 1 })
+  check_enlarged_line(:gnomonic, aspect, :parallel(0), 1, 100)
+}
+
+test "an enlarged border keeps to the map's true edge" {
+  projection = each(Projection.all)
+  small_pixel = pixel / 100.0
+  var border = enlarged_outline(projection, 10.0 * small_pixel)
+  border.push(border[0])
+  for step in 0..=200 {
+    // The shares crowd toward the ends of each side, where the border bends most.
+    share = (pi * F64(step) / 200.0).cos()
+    var places: List<Place> = [Place { latitude: projection.frame, longitude: 180.0 * share }]
+    if projection.family is :world {
+      places.push(Place { latitude: -projection.frame, longitude: 180.0 * share })
+      places.push(Place { latitude: projection.frame * share, longitude: 180.0 })
+      places.push(Place { latitude: projection.frame * share, longitude: -180.0 })
+    }
+
+    for place in places {
+      expect passes([border], projection.project(place), small_pixel / 4.0)
+    }
+  }
 }

@@ -85,8 +85,14 @@ pub fn Panel.draw<E>(self, study: Study, top: Int, emit: fn(Html) fails E) {
 
   claim if succeeds { write_ellipse.calls.size == study.drawn_count() }
 
-  border = @path(lines.outline(study.projection))
   longest = longest_straight / @pixels_per_unit
+  border = @path(
+    if @is_enlarged() {
+      lines.enlarged_outline(study.projection, longest)
+    } else {
+      lines.outline(study.projection)
+    }
+  )
   graticule =
     lines.graticule(study.projection, study.aspect(), study.grid.spacing, longest, @closeup)
   emit(

@@ -154,3 +154,10 @@ if __name__ == "__main__":
     check_gap(1, "0,0,0,80", 4)
     check_gap(4, "0,0,0,20", 4)
     check_gap("0.25", "0,0,0,1", 0.25)
+
+    # These have the map's border in the picture, and lines that graze it or sweep along it.
+    check("orthographic", "0,0", "0.25", "0,88,1,90")
+    check("mollweide", "0,0", "0.25", "89,0,90,1")
+    check("mercator", "20,40", "0.25", "-65,39,-64,41")
+    check("azimuthal-equidistant", "45.01,10", "0.25", "-44.5,-170,-44,-170")
+    check("equirectangular", "45.01,10", "0.25", "-44.5,10,-44,10")
