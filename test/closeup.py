@@ -4,9 +4,10 @@ from collections import Counter
 from decimal import Decimal
 from math import ceil, radians
 
-from graticule import distance, pieces
+from graticule import check_arms, distance, pieces
 from layout import check_nothing_is_hidden, shapes
-from model import AZIMUTHAL, WORLD, border, check_ellipse, oblique, on_page, pole_for, project
+from model import AZIMUTHAL, WORLD, border, check_ellipse, clearance, oblique, on_page, pole_for
+from model import project
 from svg_report import Report, numbers, point_of
 
 
@@ -77,7 +78,8 @@ def check_ellipses(picture):
     assert abs(radius - min(radians(min(picture.spacing, 30)) / 5 * picture.scale, 40)) < 0.0015
     for point, row, group in zip(picture.points, report.measured, report.ellipses, strict=True):
         arguments = picture.name, picture.pole, point, row, group, radius, picture.scale
-        check_ellipse(*arguments, is_near_cut=True, middle=picture.middle)
+        is_near_cut = clearance(picture.name, *oblique(picture.pole, point)) < 1
+        check_ellipse(*arguments, is_near_cut, picture.middle)
 
     centers = [on_page(group.get("transform")) for group in report.ellipses]
     assert all(map(picture.shows, centers))
@@ -92,13 +94,12 @@ def check_lines(picture):
     outline = list(pieces(picture.report.parts["outline"].get("d")))
     outline.append((outline[-1][1], outline[0][0]))
 
-    # A meridian and a parallel cross at an ellipse that's on a multiple of the gap.
+    # A meridian and a parallel run along the arms of an ellipse that's on a multiple of the gap.
     gap = picture.spacing * ceil(10 / picture.enlargement / float(picture.spacing))
-    crossings = [point for point in picture.points if point[0] % gap == 0 == point[1] % gap]
-    for point in crossings[:: max(1, len(crossings) // 5)]:
-        center = picture.pixels(point)
-        through = [end - start for start, end in drawn if distance(center, start, end) < 0.25]
-        assert any(abs((a / through[0]).imag) > 0.01 for a in through), point
+    ellipses = zip(picture.points, picture.report.ellipses)
+    crossings = [group for (lat, lon), group in ellipses if lat % gap == 0 == lon % gap]
+    for group in crossings[:: max(1, len(crossings) // 5)]:
+        check_arms(group, drawn)
 
     # A line only ends outside the picture, on the map's border or at a pole of the earth.
     ends = Counter(end for piece in drawn for end in piece)

@@ -15,18 +15,22 @@ def distance(position, start, end):
     return abs(start + (end - start) * min(max(share, 0), 1) - position)
 
 
+def check_arms(group, drawn):
+    center = on_page(group.get("transform"))
+    through = [end - start for start, end in drawn if distance(center, start, end) < 0.25]
+    for arm in group.iterfind("{*}path"):
+        # A piece that's 0.1 pixels from its curve in the middle ends 0.4 from its tangent.
+        along = on_page(arm.get("d"))
+        sideways = [(piece / along * abs(along)).imag for piece in through]
+        assert any(abs(offset) < 0.5 for offset in sideways), group[0].text
+
+
 def check(name, pole, spacing):
     print(name, pole, spacing)
     report = Report(name, pole, spacing)
     drawn = list(pieces(report.parts["graticule"].get("d")))
     for group in report.ellipses:
-        center = on_page(group.get("transform"))
-        through = [end - start for start, end in drawn if distance(center, start, end) < 0.25]
-        for arm in group.iterfind("{*}path"):
-            # A piece that's 0.1 pixels from its curve in the middle ends 0.4 from its tangent.
-            along = on_page(arm.get("d"))
-            sideways = [(piece / along * abs(along)).imag for piece in through]
-            assert any(abs(offset) < 0.5 for offset in sideways), group[0].text
+        check_arms(group, drawn)
 
 
 if __name__ == "__main__":
