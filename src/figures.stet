@@ -1,11 +1,12 @@
-// Turns floats into the numbers that the SVG holds. They all go by way of a Decimal, which has no
-// NaN and no infinity, so a bug that made one would stop the program instead of reaching the page.
+// Turns floats into the numbers that the SVG and the CSV hold. They all go by way of a Decimal,
+// which has no NaN and no infinity, so a bug that made one would stop the program instead of
+// reaching the page.
 import ./grid { Degrees, Point }
 
-type Thousandths = Decimal(3)
+pub type Thousandths = Decimal(3)
 pub type Angle = Decimal(2)
 
-fn thousandths(number: F64, rounding: Round = :half_even) -> Thousandths {
+pub fn thousandths(number: F64, rounding: Round = :half_even) -> Thousandths {
   Thousandths.from_float(number, rounding) else panic("every scale and position is finite")
 }
 

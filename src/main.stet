@@ -1,8 +1,9 @@
-// tissot PROJECTION [--pole LAT,LON | --center LAT,LON] [--region SOUTH,WEST,NORTH,EAST]
+// tissot PROJECTION|compare [--pole LAT,LON | --center LAT,LON] [--region SOUTH,WEST,NORTH,EAST]
 //   [--spacing DEGREES] [-o FILE]
 import cli
 import io
 import ./aspect { Anchor, north_pole }
+import ./compare
 import ./grid { Degrees, Grid, Latitude, Longitude, Point, Spacing, vast_spacing }
 import ./projections { Projection }
 import ./region { Region }
@@ -14,16 +15,16 @@ import ./study { Study }
 // equal-earth, hammer, winkel-tripel, azimuthal-equidistant, azimuthal-equal-area, stereographic,
 // orthographic and gnomonic.
 data Options {
-  projection: Projection,
+  subject: Subject,
   pole: GivenPoint?,  // the point to use as the map's north pole, or an azimuthal map's center
   center: GivenPoint?,  // the point to put in the middle of the whole map, with north up
   region: GivenRegion?,  // keep only the grid points in this box, edges included
   spacing: GivenSpacing = GivenSpacing { degrees: 30 },  // between grid points, at least 0.25
-  out: cli.File?,  // save the SVG here, instead of printing it
+  out: cli.File?,  // save the SVG or the CSV here, instead of printing it
 } where pole is none or center is none, "--center can't be used with --pole"
 
 Options is cli.Cli {
-  projection as "PROJECTION",
+  subject as "PROJECTION",
   pole as "-p --pole LAT,LON",
   center as "-c --center LAT,LON",
   region as "-r --region SOUTH,WEST,NORTH,EAST",
@@ -33,6 +34,22 @@ Options is cli.Cli {
 
 fn Options.anchor(self) -> Anchor {
   if @center is some(center) { :center(center.point) } else { :pole(@pole?.point else north_pole) }
+}
+
+// `projection` is none to compare them all.
+data Subject { projection: Projection? }
+
+Subject is Shown {
+  fn text(self) -> Text { @projection?.word() else "compare" }
+}
+
+Subject is FromText {
+  misfit = "has to be one of equirectangular, mercator, cylindrical-equal-area, sinusoidal, mollweide, equal-earth, hammer, winkel-tripel, azimuthal-equidistant, azimuthal-equal-area, stereographic, orthographic, gnomonic, compare"
+
+  fn read(text: Str) -> Subject? {
+    if text == "compare" { return Subject { projection: none } }
+    Subject { projection: try Projection.from_name(text.replace("-", "_")) }
+  }
 }
 
 data GivenPoint { point: Point }
@@ -112,11 +129,14 @@ fn main() -> u8 {
     return cli.report(cli.invalid("tissot", fault))
   }
 
-  study = Study { projection: options.projection, anchor: options.anchor(), grid, region }
-  io.save_or_print(options.out?.path(), add => report.write(study, piece => {
-    add(piece.xml())
-    add("\n")
-  })) catch e {
+  anchor = options.anchor()
+  io.save_or_print(options.out?.path(), add => match options.subject.projection {
+    some(projection) => report.write(Study { projection, anchor, grid, region }, piece => {
+      add(piece.xml())
+      add("\n")
+    })
+    none => add(compare.csv(anchor, grid, region))
+  }) catch e {
     return io.report(1, "tissot: {e}")
   }
 

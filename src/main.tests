@@ -57,6 +57,19 @@ test "the help names every projection, and the finest spacing" with scenarios {
   })
 }
 
+test "every projection is known by its name, and a wrong name gets the list" with scenarios {
+  words = Projection.all.map(projection => projection.word()).join(", ")
+  for projection in Projection.all {
+    expect Subject.read(projection.word()) == Subject { projection }
+    expect Subject.read(projection.name) == Subject { projection }
+  }
+
+  with_tool(() => {
+    expect run_command("peters").stderr
+      == "tissot: PROJECTION has to be one of {words}, compare (see --help)\n"
+  })
+}
+
 test "a bad command line is refused, and says which part is wrong" with scenarios {
   (arguments, part) = each(
     ("", "PROJECTION"),
@@ -87,6 +100,10 @@ test "a bad command line is refused, and says which part is wrong" with scenario
     ("hammer -r 0,0,30,30.0000001", "--region"),
     ("hammer -r 30,0,0,30", "--region has SOUTH above NORTH"),
     ("hammer -r 0,0,1,1 -s 0.1", "--spacing"),
+    ("compare --center 52,15 --pole 90,0", "--center"),
+    ("compare -r 30,0,0,30", "--region"),
+    ("compare -r 35,5,55,25", "--region"),
+    ("compare -s 0.1", "--spacing"),
   )
 
   with_tool(() => {
@@ -187,4 +204,122 @@ test "a file that can't be written is reported" with scenarios {
     expect run_command("hammer -o no/map.svg")
       == CommandResult { exit_code: 1, stderr: "tissot: \"no/map.svg\": no such file or folder\n" }
   })
+}
+
+fn check_comparison(arguments: Str, csv: Str) {
+  with_tool(() => {
+    expect run_command(arguments) == CommandResult { stdout: "{csv}\n" }
+    expect run_command("{arguments} -o plate.csv") == CommandResult {}
+    expect read_file("plate.csv") == "{csv}\n"
+  })
+}
+
+test "compare ranks the projections for the whole earth" with scenarios {
+  check_comparison(
+    "compare",
+    """
+      projection,score,mean_angle,max_angle,min_area,max_area,measured,hidden,skipped
+      winkel-tripel,21.320,20.27,47.99,0.818,1.241,55,0,7
+      equirectangular,23.072,14.26,38.94,1.000,2.000,55,0,7
+      equal-earth,25.136,25.00,57.74,1.000,1.000,55,0,7
+      mercator,27.311,0.00,0.00,1.000,4.000,55,0,7
+      mollweide,32.024,28.40,81.15,1.000,1.000,55,0,7
+      hammer,36.508,31.51,85.83,1.000,1.000,55,0,7
+      cylindrical-equal-area,37.194,27.38,73.74,1.000,1.000,55,0,7
+      sinusoidal,42.738,33.42,97.17,1.000,1.000,55,0,7
+      azimuthal-equidistant,46.513,32.59,85.57,1.000,5.236,61,0,1
+      azimuthal-equal-area,62.721,48.23,121.96,1.000,1.000,61,0,1
+      stereographic,48.230,0.00,0.00,1.000,16.000,49,12,1
+      orthographic,30.911,27.70,38.94,0.500,1.000,25,25,12
+      gnomonic,48.537,27.70,38.94,1.000,8.000,25,25,12
+      """,
+  )
+}
+
+test "compare ranks the projections for Europe" with scenarios {
+  check_comparison(
+    "compare --region 35,-10,70,40 --center 52,15 --spacing 5",
+    """
+      projection,score,mean_angle,max_angle,min_area,max_area,measured,hidden,skipped
+      azimuthal-equidistant,0.779,0.66,1.77,1.000,1.031,88,0,0
+      azimuthal-equal-area,1.026,0.98,2.67,1.000,1.000,88,0,0
+      stereographic,1.124,0.00,0.00,1.001,1.098,88,0,0
+      hammer,1.256,1.14,3.38,1.000,1.000,88,0,0
+      equirectangular,1.486,1.04,3.39,1.000,1.061,88,0,0
+      sinusoidal,1.620,1.37,4.83,1.000,1.000,88,0,0
+      mercator,1.667,0.00,0.00,1.000,1.126,88,0,0
+      orthographic,2.379,1.99,5.46,0.909,0.999,88,0,0
+      cylindrical-equal-area,2.461,2.07,6.78,1.000,1.000,88,0,0
+      gnomonic,4.025,1.99,5.46,1.002,1.331,88,0,0
+      winkel-tripel,9.564,10.91,11.56,0.819,0.848,88,0,0
+      mollweide,9.871,11.27,12.01,1.000,1.000,88,0,0
+      equal-earth,13.995,15.95,17.01,1.000,1.000,88,0,0
+      """,
+  )
+}
+
+test "compare ranks the projections for a region that crosses 180°" with scenarios {
+  check_comparison(
+    "compare -r -50,160,-10,-170 -c -30,175 -s 10",
+    """
+      projection,score,mean_angle,max_angle,min_area,max_area,measured,hidden,skipped
+      azimuthal-equidistant,0.992,0.85,1.74,1.001,1.031,20,0,0
+      azimuthal-equal-area,1.313,1.27,2.62,1.000,1.000,20,0,0
+      stereographic,1.409,0.00,0.00,1.003,1.096,20,0,0
+      hammer,1.708,1.56,3.81,1.000,1.000,20,0,0
+      sinusoidal,2.070,1.80,5.08,1.000,1.000,20,0,0
+      equirectangular,2.344,1.71,3.81,1.000,1.069,20,0,0
+      mercator,2.560,0.00,0.00,1.000,1.142,20,0,0
+      orthographic,3.040,2.58,5.36,0.911,0.997,20,0,0
+      cylindrical-equal-area,3.928,3.41,7.62,1.000,1.000,20,0,0
+      gnomonic,5.093,2.58,5.36,1.009,1.324,20,0,0
+      winkel-tripel,9.262,10.53,11.53,0.818,0.852,20,0,0
+      mollweide,9.486,10.80,12.01,1.000,1.000,20,0,0
+      equal-earth,13.428,15.27,17.01,1.000,1.000,20,0,0
+      """,
+  )
+}
+
+test "compare ranks the projections for a region that some maps hide" with scenarios {
+  check_comparison(
+    "compare -r -30,150,30,-180 -c 20,40",
+    """
+      projection,score,mean_angle,max_angle,min_area,max_area,measured,hidden,skipped
+      equirectangular,9.762,6.18,18.95,1.007,1.394,6,0,0
+      mercator,11.496,0.00,0.00,1.014,1.943,6,0,0
+      cylindrical-equal-area,15.781,12.26,37.39,1.000,1.000,6,0,0
+      winkel-tripel,20.715,22.82,33.65,0.890,1.031,6,0,0
+      equal-earth,21.447,23.48,37.40,1.000,1.000,6,0,0
+      mollweide,27.378,28.01,53.44,1.000,1.000,6,0,0
+      hammer,35.046,36.24,63.46,1.000,1.000,6,0,0
+      sinusoidal,41.688,41.09,76.26,1.000,1.000,6,0,0
+      azimuthal-equidistant,50.815,50.45,74.84,1.688,4.098,6,0,0
+      azimuthal-equal-area,77.038,75.13,108.89,1.000,1.000,6,0,0
+      stereographic,19.592,0.00,0.00,5.020,13.339,4,2,0
+      gnomonic,,,,,,0,6,0
+      orthographic,,,,,,0,6,0
+      """,
+  )
+}
+
+test "compare ranks the projections for a pole, which has no weight" with scenarios {
+  check_comparison(
+    "compare -r 80,10,90,20 -p 90,50",
+    """
+      projection,score,mean_angle,max_angle,min_area,max_area,measured,hidden,skipped
+      azimuthal-equal-area,,,0.00,1.000,1.000,1,0,0
+      azimuthal-equidistant,,,0.00,1.000,1.000,1,0,0
+      cylindrical-equal-area,,,,,,0,0,1
+      equal-earth,,,,,,0,0,1
+      equirectangular,,,,,,0,0,1
+      gnomonic,,,0.00,1.000,1.000,1,0,0
+      hammer,,,,,,0,0,1
+      mercator,,,,,,0,0,1
+      mollweide,,,,,,0,0,1
+      orthographic,,,0.00,1.000,1.000,1,0,0
+      sinusoidal,,,,,,0,0,1
+      stereographic,,,0.00,1.000,1.000,1,0,0
+      winkel-tripel,,,,,,0,0,1
+      """,
+  )
 }

@@ -37,6 +37,9 @@ pub table Projection     | title: Str               | family: Family | edge: Edg
   gnomonic               | "Gnomonic"               | :azimuthal     | :infinite  | 0.0         | 25.0
 }
 
+// The name as a user types it.
+pub fn Projection.word(self) -> Text { @name.replace("_", "-") }
+
 pub fn Projection.is_in_frame(self, place: Place) -> Bool {
   match @family {
     :world => place.latitude.abs() <= -@frame

@@ -1,0 +1,97 @@
+// Sums up each projection's distortion over the same points, and ranks the projections as CSV.
+import extra/space { direction_from_degrees }
+import ./aspect { Anchor }
+import ./figures { Angle, Thousandths }
+import ./grid { Grid, Point }
+import ./indicatrix { Indicatrix }
+import ./projections { Projection }
+import ./region { Region }
+import ./study { Study }
+import ./survey { Reason }
+
+const header = "projection,score,mean_angle,max_angle,min_area,max_area,measured,hidden,skipped"
+
+pub fn csv(anchor: Anchor, grid: Grid, region: Region?) -> Text {
+  summaries =
+    Projection.all.map(projection => summary_of(Study { projection, anchor, grid, region }))
+  var text = "{header}\n"
+  for summary in summaries.sorted_by(unranked => unranked.rank()) { text.add("{summary.line()}\n") }
+  text
+}
+
+// The figures cover the measured points.
+type Summary { projection: Projection, measured: Int, hidden: Int, skipped: Int, tally: Tally }
+
+fn summary_of(study: Study) -> Summary {
+  // The counts are those of the projection's own report, and add up to the region's grid points.
+  claim result.measured == study.drawn_count()
+  claim result.hidden + result.skipped == study.skipped_count()
+  claim result.measured + result.hidden + result.skipped
+    == study.extent().points_among(study.grid, study.grid.size())
+
+  var tally = Tally {}, hidden = 0
+  measured = study.each_drawn(drawn => tally.add(drawn.indicatrix, weight_of(drawn.point)))
+  unmeasured = study.each_skipped(skipped => if is_hidden(skipped.reason) { hidden += 1 })
+  Summary { projection: study.projection, measured, hidden, skipped: unmeasured - hidden, tally }
+}
+
+fn is_hidden(reason: Reason) -> Bool { reason is :far_side | :outside_frame }
+
+// Taken from degrees, a pole's cosine is exactly 0.
+fn weight_of(point: Point) -> F64 { direction_from_degrees(F64(point.latitude)).x }
+
+// Lower comes first.
+fn Summary.rank(self) -> (Bool, Int, Thousandths, Text) {
+  score = @tally.score()
+  (score is none, @hidden, score else 0, @projection.word())
+}
+
+fn Summary.line(self) -> Text {
+  score = @tally.score()?.text() else ""
+  mean_angle = @tally.mean_angle()?.text() else ""
+  extremes = if @measured == 0 { ",," } else { @tally.extremes() }
+  "{@projection.word()},{score},{mean_angle},{extremes},{@measured},{@hidden},{@skipped}"
+}
+
+type Tally {
+  log_scales: Spread = Spread {},
+  angles: Spread = Spread {},
+  max_angle: F64 = 0.0,
+  min_area: F64 = F64.infinity(),
+  max_area: F64 = 0.0,
+}
+
+fn Tally.add(edit self, shape: Indicatrix, weight: F64) {
+  @log_scales.add(shape.major.ln(), weight)
+  @log_scales.add(shape.minor.ln(), weight)
+  @angles.add(shape.angular_error, weight)
+  @max_angle = max(@max_angle, shape.angular_error)
+  @min_area = min(@min_area, shape.area_scale)
+  @max_area = max(@max_area, shape.area_scale)
+}
+
+fn Tally.score(self) -> Thousandths? {
+  if @log_scales.weight == 0.0 { return none }
+  figures.thousandths(100.0 * (@log_scales.squares / @log_scales.weight).sqrt())
+}
+
+fn Tally.mean_angle(self) -> Angle? {
+  if @angles.weight == 0.0 { none } else { figures.angle(@angles.mean) }
+}
+
+fn Tally.extremes(self) -> Text {
+  "{figures.angle(@max_angle)},{figures.scale(@min_area)},{figures.scale(@max_area)}"
+}
+
+// A weighted mean, and the weighted sum of the squared distances from it. Updating both as values
+// come (West's method) keeps that sum from going below 0 when they're all nearly the same.
+type Spread { weight: F64 = 0.0, mean: F64 = 0.0, squares: F64 = 0.0 }
+
+fn Spread.add(edit self, value: F64, weight: F64) {
+  if weight == 0.0 { return }
+  share = weight / (@weight + weight)
+  distance = value - @mean
+  @squares += @weight * share * distance * distance
+  @mean += share * distance
+  @weight += weight
+}
