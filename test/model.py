@@ -129,20 +129,31 @@ def on_page(text):
     return complex(x, -y)
 
 
-def check_ellipse(name, pole, point, row, group, radius, pixels_per_unit, is_near_cut, middle=0):
+def slopes(name, pole, point):
+    """Returns where a short step east and a short step north go, for each unit of their length."""
     x, y = project(name, *oblique(pole, point))
 
     def slope(**step):
         to_x, to_y = project(name, *oblique(pole, point, **step))
         return (to_x - x) / STEP, (to_y - y) / STEP
 
-    east, north = slope(east=STEP), slope(north=STEP)
+    return slope(east=STEP), slope(north=STEP)
 
-    # Snyder's equations 4-12 and 4-13 give the sum and the difference of the axes.
+
+def axes(east, north):
+    """Snyder's equations 4-12 and 4-13 give the sum and the difference of the axes."""
     h, k, area = hypot(*north), hypot(*east), east[0] * north[1] - east[1] * north[0]
     total, difference = sqrt(h * h + k * k + 2 * area), sqrt(max(0, h * h + k * k - 2 * area))
-    major, minor = float(total + difference) / 2, float(total - difference) / 2
-    angular_error = float(degrees(2 * asin(difference / total)))
+    return (total + difference) / 2, (total - difference) / 2
+
+
+def check_ellipse(name, pole, point, row, group, radius, pixels_per_unit, is_near_cut, middle=0):
+    x, y = project(name, *oblique(pole, point))
+    east, north = slopes(name, pole, point)
+    h, k, area = hypot(*north), hypot(*east), east[0] * north[1] - east[1] * north[0]
+    major, minor = axes(east, north)
+    angular_error = float(degrees(2 * asin((major - minor) / (major + minor))))
+    major, minor = float(major), float(minor)
 
     # Near a cut, a step is a fair share of the way there, which may tip a scale's last digit.
     leeway = 2e-5 if is_near_cut else 0
