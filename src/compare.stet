@@ -7,7 +7,7 @@ import ./indicatrix { Indicatrix }
 import ./projections { Projection }
 import ./region { Region }
 import ./study { Study }
-import ./survey { Reason }
+import ./survey { survey }
 
 const header = "projection,score,mean_angle,max_angle,min_area,max_area,measured,hidden,skipped"
 
@@ -22,20 +22,45 @@ pub fn csv(anchor: Anchor, grid: Grid, region: Region?) -> Text {
 // The figures cover the measured points.
 type Summary { projection: Projection, measured: Int, hidden: Int, skipped: Int, tally: Tally }
 
+// Counts the points that the report lists as beyond the horizon or outside the map's frame, among
+// the grid's first `count`.
+spec fn hidden_among(study: Study, count: Int) -> Int {
+  if count <= 0 or count > study.grid.size() { return 0 }
+  point = study.grid.point(count - 1)
+  is_hidden =
+    study.extent().has(point) and study.outcome(point) is :skipped(:far_side | :outside_frame)
+  hidden_among(study, count - 1) + if is_hidden { 1 } else { 0 }
+}
+
+// This makes one pass of its own, which takes half the time of the study's two.
 fn summary_of(study: Study) -> Summary {
   // The counts are those of the projection's own report, and add up to the region's grid points.
-  claim result.measured == study.drawn_count()
+  claim result.projection == study.projection and result.measured == study.drawn_count()
+  claim result.hidden == hidden_among(study, study.grid.size())
   claim result.hidden + result.skipped == study.skipped_count()
   claim result.measured + result.hidden + result.skipped
     == study.extent().points_among(study.grid, study.grid.size())
 
-  var tally = Tally {}, hidden = 0
-  measured = study.each_drawn(drawn => tally.add(drawn.indicatrix, weight_of(drawn.point)))
-  unmeasured = study.each_skipped(skipped => if is_hidden(skipped.reason) { hidden += 1 })
-  Summary { projection: study.projection, measured, hidden, skipped: unmeasured - hidden, tally }
-}
+  aspect = study.aspect()
+  var tally = Tally {}, measured = 0, hidden = 0, skipped = 0
+  for index in 0..study.grid.size() {
+    invariant measured == study.drawn_among(index) and hidden == hidden_among(study, index)
+    invariant hidden + skipped == study.skipped_among(index)
 
-fn is_hidden(reason: Reason) -> Bool { reason is :far_side | :outside_frame }
+    point = study.grid.point(index)
+    if not study.extent().contains(point) { continue }
+    match survey(study.projection, aspect, point) {
+      :drawn(_, shape) => {
+        measured += 1
+        tally.add(shape, weight_of(point))
+      }
+      :skipped(:far_side | :outside_frame) => hidden += 1
+      :skipped(_) => skipped += 1
+    }
+  }
+
+  Summary { projection: study.projection, measured, hidden, skipped, tally }
+}
 
 // Taken from degrees, a pole's cosine is exactly 0.
 fn weight_of(point: Point) -> F64 { direction_from_degrees(F64(point.latitude)).x }

@@ -17,7 +17,7 @@ pub data Drawn { number: Int, point: Point, center: Vec2, indicatrix: Indicatrix
 
 pub data Skipped { number: Int, point: Point, reason: Reason }
 
-spec fn Study.outcome(self, point: Point) -> Outcome {
+pub spec fn Study.outcome(self, point: Point) -> Outcome {
   opaque
   survey(@projection, @aspect(), point)
 }
@@ -30,12 +30,12 @@ spec fn Study.draws(self, point: Point) -> Bool {
 }
 
 // Counts the points that have an ellipse, among the grid's first `count`.
-spec fn Study.drawn_among(self, count: Int) -> Int {
+pub spec fn Study.drawn_among(self, count: Int) -> Int {
   if count <= 0 or count > @grid.size() { return 0 }
   @drawn_among(count - 1) + if @draws(@grid.point(count - 1)) { 1 } else { 0 }
 }
 
-spec fn Study.skipped_among(self, count: Int) -> Int {
+pub spec fn Study.skipped_among(self, count: Int) -> Int {
   @extent().points_among(@grid, count) - @drawn_among(count)
 }
 
