@@ -2,7 +2,8 @@
 
 Shows where a map projection stretches and squashes the earth. It writes one SVG: the map with a
 Tissot ellipse at each grid point, a table of each point's scales and largest angular error, and a
-list of the points that were skipped, each with its reason.
+list of the points that were skipped, each with its reason. It can also rank all of its projections
+for one region.
 
     stet build
     tmp/main winkel-tripel > winkel.svg
@@ -11,14 +12,58 @@ list of the points that were skipped, each with its reason.
 
 | Argument | Meaning |
 |-|-|
-| `PROJECTION` | A world map: `equirectangular`, `mercator`, `cylindrical-equal-area`, `sinusoidal`, `mollweide`, `equal-earth`, `hammer` or `winkel-tripel`. Or an azimuthal one: `azimuthal-equidistant`, `azimuthal-equal-area`, `stereographic`, `orthographic` or `gnomonic`. |
+| `PROJECTION` | A world map: `equirectangular`, `mercator`, `cylindrical-equal-area`, `sinusoidal`, `mollweide`, `equal-earth`, `hammer` or `winkel-tripel`. Or an azimuthal one: `azimuthal-equidistant`, `azimuthal-equal-area`, `stereographic`, `orthographic` or `gnomonic`. Or `compare`, to rank them all. |
 | `-p`, `--pole LAT,LON` | The point to use as a world map's north pole, or as an azimuthal map's center. South and west are negative. The default is `90,0`, and `90,LON` just moves the central meridian. |
-| `-s`, `--spacing DEGREES` | The distance between grid points, 30 by default. The finest is 0.25, for every projection and pole. |
-| `-o`, `--out FILE` | Saves the SVG, all or nothing, instead of printing it. |
+| `-c`, `--center LAT,LON` | The point to put in the middle of the whole map, with its meridian upright and north up. On an azimuthal map it's the same as `--pole`, and on a world map `--center -30,20` measures as `--pole 60,20` does. It can't be used with `--pole`. |
+| `-r`, `--region SOUTH,WEST,NORTH,EAST` | Keeps only the grid points in this box, edges included, and enlarges the picture to suit. |
+| `-s`, `--spacing DEGREES` | The distance between grid points, 30 by default. The finest is 0.25, for every projection, pole and region. |
+| `-o`, `--out FILE` | Saves the SVG or the CSV, all or nothing, instead of printing it. |
 
 Angles may have up to six decimal places. It exits with 2 for a bad command line, and with 1 if the
 file can't be written. Any spacing runs in a few megabytes of memory, but the output grows quickly:
-a 1° grid makes 41 MB in about a second, and the finest grid 670 MB in about 20 seconds.
+a 1° grid makes 41 MB in about a second, and the finest grid 670 MB in about 20 seconds. `compare` takes
+as long on that grid.
+
+## Choosing the projection for a plate
+For Europe, give its box and its middle, and compare:
+
+    $ tmp/main compare --region 35,-10,70,40 --center 52,15 --spacing 5
+    projection,score,mean_angle,max_angle,min_area,max_area,measured,hidden,skipped
+    azimuthal-equidistant,0.779,0.66,1.77,1.000,1.031,88,0,0
+    azimuthal-equal-area,1.026,0.98,2.67,1.000,1.000,88,0,0
+    stereographic,1.124,0.00,0.00,1.001,1.098,88,0,0
+    …
+
+The first line has the most even scale. If the plate has to keep areas, take the first whose
+`min_area` and `max_area` are both 1.000, and if angles, the first whose `max_angle` is 0.00. Then
+draw it with the same options:
+
+    tmp/main azimuthal-equidistant --region 35,-10,70,40 --center 52,15 --spacing 5 -o europe.svg
+
+| Column | Meaning |
+|-|-|
+| `score` | 100 times the weighted standard deviation of the natural logarithms of each point's largest and smallest scale. Lower is better. |
+| `mean_angle`, `max_angle` | The weighted mean of the angular errors, and the largest, in degrees. |
+| `min_area`, `max_area` | The extreme area scales, written as in the report's table. |
+| `measured` | The points with ellipses. The five figures cover only these. |
+| `hidden` | The points that are "beyond the horizon" or "outside the map's frame". |
+| `skipped` | The points that have any other reason. |
+
+A point weighs the cosine of its latitude on the earth, so a pole weighs nothing. With no weight,
+`score` and `mean_angle` are empty, and with no measured point all five figures are. Lines with a
+score come first. Then the order is by fewest hidden, lowest score as printed, and name.
+
+## Regions
+The box runs east from WEST, so 170 to -170 crosses 180°, -180 to 180 goes all round, and 10 to 10
+is one meridian. A pole is inside if the box reaches its latitude, whatever the longitudes. The
+points keep their usual order, and are numbered from 1. A box with SOUTH above NORTH, or with no
+grid point, is refused.
+
+The picture is enlarged, alike both ways, until the ellipses' centers span two thirds of its width
+or height, and is cut off at a thin frame. It's never reduced, nor enlarged over 100 times, and with
+fewer than two ellipses it's the whole map. The least gap between its meridians and parallels is 10°
+divided by the enlargement. The key's circle still shows true scale, with a radius of 40 pixels at
+most. A region doesn't turn the map, so one that lies across the seam is split unless you center it.
 
 ## Why a point is skipped
 | Reason | Where |
@@ -35,9 +80,14 @@ a 1° grid makes 41 MB in about a second, and the finest grid 670 MB in about 20
 Proved:
 - The grid has every crossing of the spacing's multiples exactly once, and nothing else.
 - No grid has more than 1,040,000 points.
-- A finished report has written each grid point exactly once: as an ellipse and a table row, which
-  get the same number and the same figures, or else as a skipped point with its own reason. This
-  stops at the three functions that are handed one entry each. The text that they make is only tested.
+- A point is in a region exactly when it's in that box, by the rules above. Without `--region`, every
+  grid point counts.
+- A finished report has written each of its region's grid points exactly once, and no other: as an
+  ellipse and a table row, which get the same number and the same figures, or else as a skipped point
+  with its own reason. The region has no say in a point's figures or reason. This stops at the three
+  functions that are handed one entry each. The text that they make is only tested.
+- The three counts that `compare` works out for a projection are those of its own report, and add up
+  to the region's grid points. Its figures, its order and the text of its lines are only tested.
 - Both ends of every difference lie strictly between the map's cuts, so none reaches across a seam,
   a world map's pole, a horizon or the point opposite the center.
 - A point is called infinitely distorted exactly when it's on a list of the projections' singular
@@ -54,7 +104,7 @@ point that near a singular place is called infinitely distorted too. The rotatio
 
 Checked on every run, and tested never to fail:
 - Each computed number is turned into a decimal before it's written, so a NaN or an infinity would
-  stop the program instead of reaching the SVG.
+  stop the program instead of reaching the SVG or the CSV.
 - A point in the frame that's 0.01° or more from every cut is proved never to be skipped. Its
   measurement is still checked, and one that rounding had spoiled would stop the program.
 
@@ -63,7 +113,14 @@ Only tested:
   70 digits (test/model.py). It covers every projection in six aspects, and in 54 more that put grid
   points from 0.000001° to 0.2° from the map's poles, its seam, its horizon and the point opposite
   its center. Figures are right to their last digit, but in those 54, a scale within a degree of a
-  cut may be off by a further 2 parts in 100,000.
+  cut may be off by a further 2 parts in 100,000. Seven more aspects are given by `--center`.
+- Each line of `compare` has the counts and the extremes of that projection's report, and the model's
+  score and mean angle (test/compare.py).
+- A region's picture is enlarged as far as it should be, and has its frame, a true key and the right
+  gap between its lines (test/closeup.py). Enlarged up to 100 times, the lines and the border still
+  keep within a quarter of a pixel of their course.
+- 78 reports without `--center` or `--region` are the same, byte for byte, as before there were such
+  options (test/unchanged.sh).
 - Up to the cuts, equal-area maps keep an area scale of 1, conformal maps have no angular error, and
   the scales match the textbook's formulas for the nine projections that have simple ones.
 - An ellipse has the color that the key gives for its row's angular error (test/colors.py).
@@ -74,5 +131,5 @@ Only tested:
 - The border is solid and dark all round, with no meridian or parallel over it. Those show everywhere
   inside it, and the ellipses are on top of both (test/border.py).
 - A spacing under 0.25° is refused with nothing written, and no wider one is refused for its size.
-  The finest grid runs to its end (test/finest.sh).
+  The finest grid runs to its end (test/finest.sh, test/finest_compare.sh).
 - A failed save leaves the old file.

@@ -14,10 +14,29 @@ import ./study { Study }
 // PROJECTION is one of equirectangular, mercator, cylindrical-equal-area, sinusoidal, mollweide,
 // equal-earth, hammer, winkel-tripel, azimuthal-equidistant, azimuthal-equal-area, stereographic,
 // orthographic and gnomonic.
+//
+// A region runs east from WEST, so 170 to -170 crosses 180°, -180 to 180 goes all round, and 10 to
+// 10 is one meridian. It has a pole if it reaches that latitude. It needs at least one grid point,
+// and SOUTH can't be above NORTH. Its picture is enlarged, up to 100 times, until the ellipses span
+// two thirds of it, and is then cut off at a frame.
+//
+// With `compare` in place of PROJECTION, it writes CSV with a line for every projection.
+// - score is 100 times the standard deviation of the natural logarithms of each point's largest and
+// smallest scale. Lower is better.
+// - mean_angle and max_angle are the mean and the largest angular error.
+// - min_area and max_area are the extreme area scales.
+// - measured counts the points with ellipses, which are all that those figures cover.
+// - hidden counts those beyond the horizon or outside the map's frame, and skipped the rest.
+//
+// In score and mean_angle, a point weighs the cosine of its latitude. A figure that has no weight
+// or no point is empty. Lines with a score come first, then by fewest hidden, lowest score and
+// name.
+//
 data Options {
   subject: Subject,
   pole: GivenPoint?,  // the point to use as the map's north pole, or an azimuthal map's center
-  center: GivenPoint?,  // the point to put in the middle of the whole map, with north up
+  // the point to put in the middle of the whole map, north up (not with --pole)
+  center: GivenPoint?,
   region: GivenRegion?,  // keep only the grid points in this box, edges included
   spacing: GivenSpacing = GivenSpacing { degrees: 30 },  // between grid points, at least 0.25
   out: cli.File?,  // save the SVG or the CSV here, instead of printing it

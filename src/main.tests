@@ -57,6 +57,18 @@ test "the help names every projection, and the finest spacing" with scenarios {
   })
 }
 
+test "the help explains the center, the region and each column of a comparison" with scenarios {
+  with_tool(() => {
+    help = run_command("--help").stdout
+    for words in ["-c, --center LAT,LON", "-r, --region SOUTH,WEST,NORTH,EAST", "compare"] {
+      expect help.contains(words)
+    }
+
+    header = run_command("compare -s 180").stdout.lines()[0]
+    for column in header.split(',') { expect help.contains(column) }
+  })
+}
+
 test "every projection is known by its name, and a wrong name gets the list" with scenarios {
   words = Projection.all.map(projection => projection.word()).join(", ")
   for projection in Projection.all {
