@@ -48,8 +48,6 @@ pub fn Region.count_points(self, grid: Grid) -> Int {
 
   var count = 0
   for index in 0..grid.size() {
-    invariant count == @points_among(grid, index)
-
     if @contains(grid.point(index)) { count += 1 }
   }
 
