@@ -119,7 +119,7 @@ Only tested:
 - A region's picture is enlarged as far as it should be, and has its frame, a true key and the right
   gap between its lines (test/closeup.py). Enlarged up to 100 times, the lines and the border still
   keep within a quarter of a pixel of their course.
-- 78 reports without `--center` or `--region` are the same, byte for byte, as before there were such
+- 117 reports without `--center` or `--region` are the same, byte for byte, as before there were such
   options (test/unchanged.sh).
 - Up to the cuts, equal-area maps keep an area scale of 1, conformal maps have no angular error, and
   the scales match the textbook's formulas for the nine projections that have simple ones.

@@ -69,7 +69,7 @@ pub fn Aspect.true_east(self, point: Point, place: Place) -> Vec2 {
 // huge scale there. So the work starts from the nearer of the two, and keeps all of their digits.
 fn Aspect.turned(self, latitude: FineDegrees, longitude: FineDegrees) -> Vec3 {
   east = longitude - @pole.longitude
-  half_turns = east.div(180, :half_even).to_int(:half_even)
+  half_turns = nearest_count(east, 180)
   rest = east - FineDegrees(180) * half_turns
   if half_turns % 2 == 0 { return @reach(latitude, rest) }
 
@@ -89,10 +89,17 @@ fn Aspect.reach(self, latitude: FineDegrees, east: FineDegrees) -> Vec3 {
 // Takes off the quarter turns as decimals, since a float near 90 or 180 has lost the digits of
 // what's left.
 fn exact_direction(angle: FineDegrees) -> Vec2 {
-  quarters = angle.div(90, :half_even).to_int(:half_even)
+  quarters = nearest_count(angle, 90)
   var direction = direction_from_degrees(F64(angle - FineDegrees(90) * quarters))
   for _ in 0..quarters.floor_mod(4) { direction = direction.perpendicular() }
   direction
+}
+
+// Near a tie either count would do, but the choice shows in a report's last digits. So this goes by
+// the six places of Degrees, however fine the angle is.
+fn nearest_count(angle: FineDegrees, turn: Int) -> Int {
+  turns = angle.div_to_places(turn, 6, :half_even) else panic("an angle is a few turns at most")
+  turns.to_int(:half_even)
 }
 
 fn up_at(place: Place) -> Vec3 {

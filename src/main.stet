@@ -29,8 +29,8 @@ import ./study { Study }
 // - hidden counts those beyond the horizon or outside the map's frame, and skipped the rest.
 //
 // In score and mean_angle, a point weighs the cosine of its latitude. A figure that has no weight
-// or no point is empty. Lines with a score come first, then by fewest hidden, lowest score and
-// name.
+// or no point is empty. Lines with a score come first. Then the order is by fewest hidden, lowest
+// score as printed, and name.
 //
 data Options {
   subject: Subject,
