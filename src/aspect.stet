@@ -12,8 +12,9 @@ const kept_places = 12
 
 // An enlarged picture follows its lines to places that lie between the values of Degrees.
 pub type FineDegrees = Decimal(12)
+const fine_per_unit = 1_000_000
 
-pub fn fine(angle: Degrees) -> FineDegrees { FineDegrees.units(angle.units * 1_000_000) }
+pub fn fine(angle: Degrees) -> FineDegrees { FineDegrees.units(angle.units * fine_per_unit) }
 
 pub const north_pole = Point { latitude: 90, longitude: 0 }
 
@@ -98,8 +99,7 @@ fn exact_direction(angle: FineDegrees) -> Vec2 {
 // Near a tie either count would do, but the choice shows in a report's last digits. So this goes by
 // the six places of Degrees, however fine the angle is.
 fn nearest_count(angle: FineDegrees, turn: Int) -> Int {
-  turns = angle.div_to_places(turn, 6, :half_even) else panic("an angle is a few turns at most")
-  turns.to_int(:half_even)
+  Degrees.units(angle.units / fine_per_unit).div(turn, :half_even).to_int(:half_even)
 }
 
 fn up_at(place: Place) -> Vec3 {
