@@ -1,10 +1,14 @@
 # Notes
 
+## Open questions
+- Where boxes overlap, which one should have the points that they share? The ticket for several
+  boxes doesn't say, and rule 1 allows a point only one row. For now it's the first box given.
+
 ## What must always hold
 1. Every grid point appears exactly once: as an ellipse with its row in the table, or in the list
    of skipped points with its reason. No row is off the page or under another. With `--region`, that
    goes for the region's grid points and no other, and each has the figures or the reason that it
-   has without `--region`.
+   has without `--region`. A point that's in several of the region's boxes still appears once.
 2. No number in the SVG is NaN or infinite.
 3. A point is called infinitely distorted only where the projection itself is. A point within 1e-12°
    of such a place counts as on it.
@@ -21,8 +25,11 @@
    They show everywhere inside it, and the ellipses lie over both them and the border. An enlarged
    picture shows the part of all this that's inside its frame, just as true to the pixel.
 10. Each line of `compare` agrees with that projection's own report for the same options, and its
-    three counts add up to the region's grid points.
+    three counts add up to the region's grid points. The order of the boxes makes no difference to it.
 11. A report without `--center` or `--region` is exactly as it was before there were such options.
+    With one `--region` or none, a report or a comparison is as it was before there could be several.
+12. A region has up to 12 boxes. A thirteenth is refused before anything is written, and so is any
+    box that would be refused alone, wherever it stands.
 
 ## Other rules
 - The earth is a sphere, and a scale of 1 is the scale of the globe that the map is made from.
@@ -31,8 +38,12 @@
 - With `--pole`, the middle of a world map lies due south of that pole.
 - With `--center` at a pole of the earth, the meridian that's named runs down the page from the
   North Pole, and up the page from the South Pole.
-- A region from 180 to -180 is one meridian. Only -180 to 180 goes all round.
-- A region that reaches a pole gets a point there only if the grid has one.
+- A box from 180 to -180 is one meridian. Only -180 to 180 goes all round.
+- A box that reaches a pole gets a point there only if the grid has one.
+- A box whose points all belong to earlier boxes is accepted, and named in the heading, though it
+  adds no row. It counts toward the 12.
+- The heading has a line for each box, and the map moves down to make room. Several boxes are
+  numbered from 1, there and in a refusal, which is about the first box that's at fault.
 - The grid starts from the equator and the prime meridian, and stays on the earth when the aspect
   is oblique. It has the poles only if the spacing divides 90.
 - A spacing of about 9.2e12° or more isn't quoted in the heading, which says "a single grid point".
