@@ -3,16 +3,13 @@
 # were such options. Each sum covers every projection, and is from the program of that time.
 set -e
 
+names='equirectangular mercator cylindrical-equal-area sinusoidal mollweide equal-earth hammer
+  winkel-tripel azimuthal-equidistant azimuthal-equal-area stereographic orthographic gnomonic'
+
 check() {
   expected=$1
   shift
-  found=$(
-    for name in equirectangular mercator cylindrical-equal-area sinusoidal mollweide equal-earth \
-      hammer winkel-tripel azimuthal-equidistant azimuthal-equal-area stereographic orthographic \
-      gnomonic; do
-      "$PROGRAM" "$name" "$@"
-    done | cksum
-  )
+  found=$(for name in $names; do "$PROGRAM" "$name" "$@"; done | cksum)
   echo "$*: $found"
   test "$found" = "$expected"
 }
@@ -28,3 +25,12 @@ check '2028859816 1406717' --pole 30.0004,0.0003
 check '1006037688 9823006' --pole -28.263216,60.000001 --spacing 7.5
 check '4259739001 9662583' --pole 90,135.000001 --spacing 7.5
 check '1841040195 3547330' --pole 44.999993,0.00002 --spacing 15
+
+# These are from before a region could have several boxes, and cover the comparison too.
+names="$names compare"
+check '1229839354 2493735' --center 45,-115 --spacing 20
+check '816378243 2285969' --region 35,-10,70,40 --center 52,15 --spacing 5
+check '262678403 1738742' --region -50,160,-10,-170 --spacing 10
+check '2481752349 1377612' --region -90,-180,90,180 --pole 45,10
+check '2366327454 828530' --region 80,10,90,20
+check '1976723121 2061442' --region 30,30,30.25,30 --center 20,40 --spacing 0.25
