@@ -5,13 +5,13 @@ import ./figures { Angle, Thousandths }
 import ./grid { Grid, Point }
 import ./indicatrix { Indicatrix }
 import ./projections { Projection }
-import ./region { Region }
+import ./box { Box }
 import ./study { Study }
 import ./survey { survey }
 
 const header = "projection,score,mean_angle,max_angle,min_area,max_area,measured,hidden,skipped"
 
-pub fn csv(anchor: Anchor, grid: Grid, region: Region?) -> Text {
+pub fn csv(anchor: Anchor, grid: Grid, region: Box?) -> Text {
   summaries =
     Projection.all.map(projection => summary_of(Study { projection, anchor, grid, region }))
   var text = "{header}\n"

@@ -6,7 +6,7 @@ import ./aspect { Anchor, north_pole }
 import ./compare
 import ./grid { Degrees, Grid, Latitude, Longitude, Point, Spacing, vast_spacing }
 import ./projections { Projection }
-import ./region { Region }
+import ./box { Box }
 import ./report
 import ./study { Study }
 
@@ -37,7 +37,7 @@ data Options {
   pole: GivenPoint?,  // the point to use as the map's north pole, or an azimuthal map's center
   // the point to put in the middle of the whole map, north up (not with --pole)
   center: GivenPoint?,
-  region: GivenRegion?,  // keep only the grid points in this box, edges included
+  region: GivenBox?,  // keep only the grid points in this box, edges included
   spacing: GivenSpacing = GivenSpacing { degrees: 30 },  // between grid points, at least 0.25
   out: cli.File?,  // save the SVG or the CSV here, instead of printing it
 } where pole is none or center is none, "--center can't be used with --pole"
@@ -93,24 +93,24 @@ fn read_point(latitude: Str, longitude: Str) -> Point? {
   }
 }
 
-data GivenRegion { box: Region }
+data GivenBox { box: Box }
 
-GivenRegion is Shown {
+GivenBox is Shown {
   fn text(self) -> Text { "{@box.south},{@box.west},{@box.north},{@box.east}" }
 }
 
-GivenRegion is FromText {
+GivenBox is FromText {
   misfit = "must be like 35,-10,70,40: latitudes within 90 and longitudes within 180, to 6 places"
 
-  fn read(text: Str) -> GivenRegion? {
+  fn read(text: Str) -> GivenBox? {
     [first, second, third, fourth] = text.split(',').list() else return none
     Point { latitude: south, longitude: west } = try read_point(first, second)
     Point { latitude: north, longitude: east } = try read_point(third, fourth)
-    GivenRegion { box: Region { south, west, north, east } }
+    GivenBox { box: Box { south, west, north, east } }
   }
 }
 
-fn region_fault(region: Region, grid: Grid) -> LogLine? {
+fn region_fault(region: Box, grid: Grid) -> LogLine? {
   if region.south > region.north { return "--region has SOUTH above NORTH" }
   if region.count_points(grid) == 0 { return "--region has no grid point at this spacing" }
   none

@@ -5,7 +5,7 @@ import ./aspect { north_pole }
 import ./figures
 import ./grid { Point, vast_spacing }
 import ./map { Band, Panel }
-import ./region { Region }
+import ./box { Box }
 import ./study { Study }
 import ./tables { Layout }
 
@@ -106,7 +106,7 @@ fn subtitle(study: Study) -> Text {
   "{aspect}, with a grid point every {figures.degrees(study.grid.spacing)}."
 }
 
-fn region_line(region: Region) -> Text {
+fn region_line(region: Box) -> Text {
   from = Point { latitude: region.south, longitude: region.west }
   to = Point { latitude: region.north, longitude: region.east }
 

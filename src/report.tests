@@ -1,7 +1,7 @@
 import ./grid { Grid, Point, Spacing }
 import ./projections { Projection }
 
-fn svg_of(projection: Projection, pole: Point, spacing: Spacing, region: Region? = none) -> Text {
+fn svg_of(projection: Projection, pole: Point, spacing: Spacing, region: Box? = none) -> Text {
   var svg = ""
   write(
     Study { projection, anchor: :pole(pole), grid: Grid { spacing }, region },
@@ -84,11 +84,11 @@ test "every grid point appears exactly once, and no number is NaN or infinite" (
 test "the heading names the region" {
   (region, words) = each(
     (
-      Region { south: -7.5, west: 170, north: 70, east: -180 },
+      Box { south: -7.5, west: 170, north: 70, east: -180 },
       "7.5°S to 70°N, and east from 170°E to 180°",
     ),
     (
-      Region { south: 0, west: -180, north: 90, east: 180 },
+      Box { south: 0, west: -180, north: 90, east: 180 },
       "0° to 90°N, and east from 180°W to 180°E",
     ),
   )
@@ -102,7 +102,7 @@ test "a region's report has the whole report's rows for its own points, numbered
   latitudes: (Fifteens, Fifteens),
   longitudes: (Fifteens, Fifteens),
 ) {
-  region = Region {
+  region = Box {
     south: grid.Degrees(15) * min(latitudes.0, latitudes.1),
     west: grid.Degrees(30) * longitudes.0,
     north: grid.Degrees(15) * max(latitudes.0, latitudes.1),

@@ -3,14 +3,14 @@ import ./aspect { Anchor, Aspect }
 import ./grid { Grid, Point }
 import ./indicatrix { Indicatrix }
 import ./projections { Projection, Vec2 }
-import ./region { Region, whole_earth }
+import ./box { Box, whole_earth }
 import ./survey { Outcome, Reason, survey }
 
-pub data Study { projection: Projection, anchor: Anchor, grid: Grid, region: Region? }
+pub data Study { projection: Projection, anchor: Anchor, grid: Grid, region: Box? }
 
 pub fn Study.aspect(self) -> Aspect { @anchor.aspect(@projection.family) }
 
-pub fn Study.extent(self) -> Region { @region else whole_earth }
+pub fn Study.extent(self) -> Box { @region else whole_earth }
 
 // `number` counts from 1, and ties an ellipse to its row in the table.
 pub data Drawn { number: Int, point: Point, center: Vec2, indicatrix: Indicatrix }

@@ -1,13 +1,13 @@
 import ./grid { Spacing }
 
-fn box(south: Latitude, west: Longitude, north: Latitude, east: Longitude) -> Region {
-  Region { south, west, north, east }
+fn box(south: Latitude, west: Longitude, north: Latitude, east: Longitude) -> Box {
+  Box { south, west, north, east }
 }
 
-fn points(region: Region, spacing: Spacing) -> Text {
+fn points(given: Box, spacing: Spacing) -> Text {
   grid = Grid { spacing }
-  inside = List.filled_by(grid.size(), at => grid.point(at)).filter(point => region.contains(point))
-  expect region.count_points(grid) == inside.size
+  inside = List.filled_by(grid.size(), at => grid.point(at)).filter(point => given.contains(point))
+  expect given.count_points(grid) == inside.size
   inside.map(point => "{F64(point.latitude)},{F64(point.longitude)}").join(" ")
 }
 

@@ -1,14 +1,14 @@
-// The part of the earth that a report covers.
+// The part of the earth that one `--region` names.
 import ./grid { Grid, Latitude, Longitude, Point }
 
 // It runs east from `west`, and so crosses 180° if `east` is less.
-pub data Region { south: Latitude, west: Longitude, north: Latitude, east: Longitude }
+pub data Box { south: Latitude, west: Longitude, north: Latitude, east: Longitude }
 
-pub const whole_earth = Region { south: -90, west: -180, north: 90, east: 180 }
+pub const whole_earth = Box { south: -90, west: -180, north: 90, east: 180 }
 
 // The box as a user would describe it: going east from its western edge, you meet the point's
 // meridian no later than its eastern edge. Every meridian meets at a pole.
-pub spec fn Region.has(self, point: Point) -> Bool {
+pub spec fn Box.has(self, point: Point) -> Bool {
   full_turn = 360_000_000
   to_point = (point.longitude.units - @west.units).floor_mod(full_turn)
   to_edge = (@east.units - @west.units).floor_mod(full_turn)
@@ -17,7 +17,7 @@ pub spec fn Region.has(self, point: Point) -> Bool {
     and (point.latitude == 90 or point.latitude == -90 or goes_all_round or to_point <= to_edge)
 }
 
-pub fn Region.contains(self, point: Point) -> Bool {
+pub fn Box.contains(self, point: Point) -> Bool {
   claim result == @has(point)
   claim if self == whole_earth { result }
 
@@ -29,7 +29,7 @@ pub fn Region.contains(self, point: Point) -> Bool {
     or (point.longitude.abs() == 180 and @spans(-point.longitude))
 }
 
-fn Region.spans(self, longitude: Longitude) -> Bool {
+fn Box.spans(self, longitude: Longitude) -> Bool {
   if @west <= @east {
     @west <= longitude <= @east
   } else {
@@ -37,13 +37,13 @@ fn Region.spans(self, longitude: Longitude) -> Bool {
   }
 }
 
-// Counts the region's points among the grid's first `count`.
-pub spec fn Region.points_among(self, grid: Grid, count: Int) -> Int {
+// Counts the box's points among the grid's first `count`.
+pub spec fn Box.points_among(self, grid: Grid, count: Int) -> Int {
   if count <= 0 or count > grid.size() { return 0 }
   @points_among(grid, count - 1) + if @has(grid.point(count - 1)) { 1 } else { 0 }
 }
 
-pub fn Region.count_points(self, grid: Grid) -> Int {
+pub fn Box.count_points(self, grid: Grid) -> Int {
   claim result == @points_among(grid, grid.size())
 
   var count = 0
