@@ -1,10 +1,8 @@
 // The part of the earth that one `--region` names.
-import ./grid { Grid, Latitude, Longitude, Point }
+import ./grid { Latitude, Longitude, Point }
 
 // It runs east from `west`, and so crosses 180° if `east` is less.
 pub data Box { south: Latitude, west: Longitude, north: Latitude, east: Longitude }
-
-pub const whole_earth = Box { south: -90, west: -180, north: 90, east: 180 }
 
 // The box as a user would describe it: going east from its western edge, you meet the point's
 // meridian no later than its eastern edge. Every meridian meets at a pole.
@@ -19,7 +17,6 @@ pub spec fn Box.has(self, point: Point) -> Bool {
 
 pub fn Box.contains(self, point: Point) -> Bool {
   claim result == @has(point)
-  claim if self == whole_earth { result }
 
   if not @south <= point.latitude <= @north { return false }
 
@@ -35,21 +32,4 @@ fn Box.spans(self, longitude: Longitude) -> Bool {
   } else {
     longitude >= @west or longitude <= @east
   }
-}
-
-// Counts the box's points among the grid's first `count`.
-pub spec fn Box.points_among(self, grid: Grid, count: Int) -> Int {
-  if count <= 0 or count > grid.size() { return 0 }
-  @points_among(grid, count - 1) + if @has(grid.point(count - 1)) { 1 } else { 0 }
-}
-
-pub fn Box.count_points(self, grid: Grid) -> Int {
-  claim result == @points_among(grid, grid.size())
-
-  var count = 0
-  for index in 0..grid.size() {
-    if @contains(grid.point(index)) { count += 1 }
-  }
-
-  count
 }

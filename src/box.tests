@@ -1,4 +1,5 @@
-import ./grid { Spacing }
+import ./grid { Grid, Spacing }
+import ./region { Region }
 
 fn box(south: Latitude, west: Longitude, north: Latitude, east: Longitude) -> Box {
   Box { south, west, north, east }
@@ -7,7 +8,7 @@ fn box(south: Latitude, west: Longitude, north: Latitude, east: Longitude) -> Bo
 fn points(given: Box, spacing: Spacing) -> Text {
   grid = Grid { spacing }
   inside = List.filled_by(grid.size(), at => grid.point(at)).filter(point => given.contains(point))
-  expect given.count_points(grid) == inside.size
+  expect Region { boxes: [given] }.count_points(grid) == inside.size
   inside.map(point => "{F64(point.latitude)},{F64(point.longitude)}").join(" ")
 }
 

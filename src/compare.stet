@@ -5,15 +5,20 @@ import ./figures { Angle, Thousandths }
 import ./grid { Grid, Point }
 import ./indicatrix { Indicatrix }
 import ./projections { Projection }
-import ./box { Box }
+import ./region { Region }
 import ./study { Study }
 import ./survey { survey }
 
 const header = "projection,score,mean_angle,max_angle,min_area,max_area,measured,hidden,skipped"
 
-pub fn csv(anchor: Anchor, grid: Grid, region: Box?) -> Text {
-  summaries =
-    Projection.all.map(projection => summary_of(Study { projection, anchor, grid, region }))
+pub fn csv(anchor: Anchor, grid: Grid, region: Region?) -> Text {
+  summaries = Projection.all.map(projection => summary_of(Study {
+    projection,
+    anchor,
+    grid,
+    region: copy region,
+  }))
+
   var text = "{header}\n"
   for summary in summaries.sorted_by(unranked => unranked.rank()) { text.add("{summary.line()}\n") }
   text
@@ -32,7 +37,9 @@ spec fn hidden_among(study: Study, count: Int) -> Int {
   hidden_among(study, count - 1) + if is_hidden { 1 } else { 0 }
 }
 
-// This makes one pass of its own, which takes half the time of the study's two.
+// This makes one pass of its own, which takes half the time of the study's two. It goes in the
+// grid's order and not box by box, so the order of the boxes can't even change how a sum is
+// rounded.
 fn summary_of(study: Study) -> Summary {
   // The counts are those of the projection's own report, and add up to the region's grid points.
   claim result.projection == study.projection and result.measured == study.drawn_count()
@@ -42,13 +49,14 @@ fn summary_of(study: Study) -> Summary {
     == study.extent().points_among(study.grid, study.grid.size())
 
   aspect = study.aspect()
+  extent = study.extent()
   var tally = Tally {}, measured = 0, hidden = 0, skipped = 0
   for index in 0..study.grid.size() {
     invariant measured == study.drawn_among(index) and hidden == hidden_among(study, index)
     invariant hidden + skipped == study.skipped_among(index)
 
     point = study.grid.point(index)
-    if not study.extent().contains(point) { continue }
+    if not extent.contains(point) { continue }
     match survey(study.projection, aspect, point) {
       :drawn(_, shape) => {
         measured += 1

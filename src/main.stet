@@ -7,6 +7,7 @@ import ./compare
 import ./grid { Degrees, Grid, Latitude, Longitude, Point, Spacing, vast_spacing }
 import ./projections { Projection }
 import ./box { Box }
+import ./region { Region }
 import ./report
 import ./study { Study }
 
@@ -110,9 +111,12 @@ GivenBox is FromText {
   }
 }
 
-fn region_fault(region: Box, grid: Grid) -> LogLine? {
-  if region.south > region.north { return "--region has SOUTH above NORTH" }
-  if region.count_points(grid) == 0 { return "--region has no grid point at this spacing" }
+fn region_fault(box: Box, grid: Grid) -> LogLine? {
+  if box.south > box.north { return "--region has SOUTH above NORTH" }
+  if Region { boxes: [box] }.count_points(grid) == 0 {
+    return "--region has no grid point at this spacing"
+  }
+
   none
 }
 
@@ -143,8 +147,8 @@ fn is_vast(text: Str) -> Bool {
 fn main() -> u8 {
   options = cli.read<Options>("tissot") catch e { return cli.report(e) }
   grid = Grid { spacing: options.spacing.degrees }
-  region = options.region?.box
-  if region is some(box) and region_fault(box, grid) is some(fault) {
+  region = options.region.map(given => Region { boxes: [given.box] })
+  if options.region is some(given) and region_fault(given.box, grid) is some(fault) {
     return cli.report(cli.invalid("tissot", fault))
   }
 

@@ -6,13 +6,14 @@ import ./figures
 import ./grid { Point, vast_spacing }
 import ./map { Band, Panel }
 import ./box { Box }
+import ./region { Region }
 import ./study { Study }
 import ./tables { Layout }
 
 // In pixels.
 const margin = 40
 const heading_height = 84
-const region_line_height = 20
+const box_line_height = 20
 const key_height = 110
 
 // The key's circle can reach above the key, where a whole map has only padding.
@@ -74,7 +75,8 @@ pub fn write<E>(study: Study, emit: fn(Html) fails E) {
   panel = Panel(study)
   drawn_count = study.count_drawn()
   skipped_count = study.extent().count_points(study.grid) - drawn_count
-  map_top = heading_height + if study.region is none { 0 } else { region_line_height }
+  box_lines = if study.region is some(region) { region_lines(region) } else { [] }
+  map_top = heading_height + box_lines.size * box_line_height
   map_bottom = map_top + panel.height + if panel.is_enlarged() { gap_below_frame } else { 0 }
   Page { width, height, key_top, measured, skipped } = Page(map_bottom, drawn_count, skipped_count)
   emit("""
@@ -84,8 +86,8 @@ pub fn write<E>(study: Study, emit: fn(Html) fails E) {
     <text x="{margin}" y="52" font-size="26" font-weight="bold">{study.projection.title}</text>
     <text x="{margin}" y="76" font-size="14">{subtitle(study)}</text>
     """)
-  if study.region is some(region) {
-    emit("<text x=\"{margin}\" y=\"94\" font-size=\"14\">{region_line(region)}</text>")
+  for at, line in box_lines {
+    emit("<text x=\"{margin}\" y=\"{94 + at * box_line_height}\" font-size=\"14\">{line}</text>")
   }
 
   panel.draw(study, map_top, emit)
@@ -106,18 +108,27 @@ fn subtitle(study: Study) -> Text {
   "{aspect}, with a grid point every {figures.degrees(study.grid.spacing)}."
 }
 
-fn region_line(region: Box) -> Text {
-  from = Point { latitude: region.south, longitude: region.west }
-  to = Point { latitude: region.north, longitude: region.east }
+// A line for each box.
+fn region_lines(region: Region) -> List<Text> {
+  if region.boxes is [only] { return ["The region is {edges(only)}."] }
+  List.filled_by(
+    region.boxes.size,
+    at => "Box {at + 1} of the region is {edges(region.boxes[at])}.",
+  )
+}
+
+fn edges(box: Box) -> Text {
+  from = Point { latitude: box.south, longitude: box.west }
+  to = Point { latitude: box.north, longitude: box.east }
 
   // Anywhere else 180° has no side, but "180° to 180°" would be one meridian.
-  longitudes = if region.west == -180 and region.east == 180 {
+  longitudes = if box.west == -180 and box.east == 180 {
     "180°W to 180°E"
   } else {
     "{figures.longitude(from)} to {figures.longitude(to)}"
   }
 
-  "The region is {figures.latitude(from)} to {figures.latitude(to)}, and east from {longitudes}."
+  "{figures.latitude(from)} to {figures.latitude(to)}, and east from {longitudes}"
 }
 
 fn key(panel: Panel, top: Int) -> Html {

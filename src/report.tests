@@ -1,7 +1,7 @@
 import ./grid { Grid, Point, Spacing }
 import ./projections { Projection }
 
-fn svg_of(projection: Projection, pole: Point, spacing: Spacing, region: Box? = none) -> Text {
+fn svg_of(projection: Projection, pole: Point, spacing: Spacing, region: Region? = none) -> Text {
   var svg = ""
   write(
     Study { projection, anchor: :pole(pole), grid: Grid { spacing }, region },
@@ -82,7 +82,7 @@ test "every grid point appears exactly once, and no number is NaN or infinite" (
 }
 
 test "the heading names the region" {
-  (region, words) = each(
+  (box, words) = each(
     (
       Box { south: -7.5, west: 170, north: 70, east: -180 },
       "7.5°S to 70°N, and east from 170°E to 180°",
@@ -93,35 +93,72 @@ test "the heading names the region" {
     ),
   )
 
-  expect svg_of(:hammer, north_pole, 30, region).contains(">The region is {words}.<")
+  svg = svg_of(:hammer, north_pole, 30, Region { boxes: [box] })
+  expect svg.contains(">The region is {words}.<")
 }
 
-test "a region's report has the whole report's rows for its own points, numbered from 1" (
+test "the heading has a line for each box, in the order given, even one that adds no point" {
+  wide = Box { south: 0, west: -60, north: 30, east: 30 }
+  narrow = Box { south: 30, west: 0, north: 30, east: 0 }
+  svg = svg_of(:hammer, north_pole, 30, Region { boxes: [wide, narrow] })
+  expect svg.contains("""
+    <text x="40" y="94" font-size="14">Box 1 of the region is 0° to 30°N, and east from 60°W to 30°E.</text>
+    <text x="40" y="114" font-size="14">Box 2 of the region is 30°N to 30°N, and east from 0° to 0°.</text>
+    <svg id="map" y="124"
+    """)
+}
+
+test "a point that boxes share is listed once, under the first of them" {
+  boxes: List<Box> = [
+    Box { south: 60, west: 150, north: 90, east: 180 },
+    Box { south: 30, west: -180, north: 90, east: -150 },
+    Box { south: 30, west: 150, north: 60, east: -150 },
+  ]
+
+  svg = svg_of(:hammer, north_pole, 30, Region { boxes })
+  expect rows(svg, "measured").map(row => row[..3].join(" "))
+    == ["1 60°N 150°E", "2 60°N 150°W", "3 30°N 150°W", "4 30°N 150°E"]
+  expect rows(svg, "skipped").map(row => row[..2].join(" "))
+    == ["90°N 0°", "60°N 180°", "30°N 180°"]
+}
+
+data Sketch { latitudes: (Fifteens, Fifteens), longitudes: (Fifteens, Fifteens) }
+type Sketches = List<Sketch> where 1 <= it.size <= 12
+
+fn Sketch.box(self) -> Box {
+  Box {
+    south: grid.Degrees(15) * min(@latitudes.0, @latitudes.1),
+    west: grid.Degrees(30) * @longitudes.0,
+    north: grid.Degrees(15) * max(@latitudes.0, @latitudes.1),
+    east: grid.Degrees(30) * @longitudes.1,
+  }
+}
+
+test "a region's report has the whole report's rows for its own points, box by box from 1" (
   projection: Projection,
   pole: Point,
-  latitudes: (Fifteens, Fifteens),
-  longitudes: (Fifteens, Fifteens),
+  sketches: Sketches,
 ) {
-  region = Box {
-    south: grid.Degrees(15) * min(latitudes.0, latitudes.1),
-    west: grid.Degrees(30) * longitudes.0,
-    north: grid.Degrees(15) * max(latitudes.0, latitudes.1),
-    east: grid.Degrees(30) * longitudes.1,
+  boxes = sketches.map(sketch => sketch.box())
+  points = Grid { spacing: 30 }
+  var inside = List<Text>()
+  for box in boxes {
+    for at in 0..points.size() {
+      if box.contains(points.point(at)) { inside.push_unique(figures.position(points.point(at))) }
+    }
   }
 
-  points = Grid { spacing: 30 }
-  inside = List
-    .filled_by(points.size(), at => points.point(at))
-    .filter(point => region.contains(point))
-    .map(point => figures.position(point))
   whole = svg_of(projection, pole, 30)
-  var measured = rows(whole, "measured").filter(row => inside.has("{row[1]} {row[2]}"))
+  all_measured = rows(whole, "measured")
+  all_skipped = rows(whole, "skipped")
+  var measured =
+    inside.flat_map(position => all_measured.filter(row => "{row[1]} {row[2]}" == position))
   for at in 0..measured.size { measured[at][0] = "{at + 1}" }
 
-  part = svg_of(projection, pole, 30, region)
+  part = svg_of(projection, pole, 30, Region { boxes })
   expect rows(part, "measured") == measured
   expect rows(part, "ellipses").map(row => row.join(" "))
     == measured.map(row => "{row[1]} {row[2]} {row[0]}")
   expect rows(part, "skipped")
-    == rows(whole, "skipped").filter(row => inside.has("{row[0]} {row[1]}"))
+    == inside.flat_map(position => all_skipped.filter(row => "{row[0]} {row[1]}" == position))
 }

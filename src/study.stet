@@ -3,14 +3,14 @@ import ./aspect { Anchor, Aspect }
 import ./grid { Grid, Point }
 import ./indicatrix { Indicatrix }
 import ./projections { Projection, Vec2 }
-import ./box { Box, whole_earth }
+import ./region { Region, whole_earth }
 import ./survey { Outcome, Reason, survey }
 
-pub data Study { projection: Projection, anchor: Anchor, grid: Grid, region: Box? }
+pub data Study { projection: Projection, anchor: Anchor, grid: Grid, region: Region? }
 
 pub fn Study.aspect(self) -> Aspect { @anchor.aspect(@projection.family) }
 
-pub fn Study.extent(self) -> Box { @region else whole_earth }
+pub fn Study.extent(self) -> Region { @region else whole_earth }
 
 // `number` counts from 1, and ties an ellipse to its row in the table.
 pub data Drawn { number: Int, point: Point, center: Vec2, indicatrix: Indicatrix }
@@ -25,28 +25,42 @@ pub spec fn Study.outcome(self, point: Point) -> Outcome {
 // Whether this is one of the grid points that the user asked about.
 spec fn Study.has(self, point: Point) -> Bool { @grid.has(point) and @extent().has(point) }
 
-spec fn Study.draws(self, point: Point) -> Bool {
-  @extent().has(point) and @outcome(point) is :drawn(_, _)
+spec fn Study.draws(self, point: Point) -> Bool { @outcome(point) is :drawn(_, _) }
+
+// Counts the points that have an ellipse, or those that have none, among the grid's first `count`
+// and in the region's first `boxes`.
+pub spec fn Study.count_among(self, is_drawn: Bool, boxes: Int, count: Int) -> Int {
+  claim result >= 0
+  claim if boxes == 0 { result == 0 }
+
+  if count <= 0 or count > @grid.size() { return 0 }
+  point = @grid.point(count - 1)
+  is_counted = @extent().first_box_with(point) < boxes and @draws(point) == is_drawn
+  @count_among(is_drawn, boxes, count - 1) + if is_counted { 1 } else { 0 }
 }
 
-// Counts the points that have an ellipse, among the grid's first `count`.
 pub spec fn Study.drawn_among(self, count: Int) -> Int {
-  if count <= 0 or count > @grid.size() { return 0 }
-  @drawn_among(count - 1) + if @draws(@grid.point(count - 1)) { 1 } else { 0 }
+  @count_among(true, @extent().boxes.size, count)
 }
 
 pub spec fn Study.skipped_among(self, count: Int) -> Int {
-  @extent().points_among(@grid, count) - @drawn_among(count)
+  @count_among(false, @extent().boxes.size, count)
 }
 
 pub spec fn Study.drawn_count(self) -> Int { @drawn_among(@grid.size()) }
 
 pub spec fn Study.skipped_count(self) -> Int { @skipped_among(@grid.size()) }
 
+// Counts the rows for the boxes before `box`, and for its own points that come before the grid's
+// point at `index`.
+spec fn Study.rows_before(self, is_drawn: Bool, box: Int, index: Int) -> Int {
+  own = @count_among(is_drawn, box + 1, index) - @count_among(is_drawn, box, index)
+  @count_among(is_drawn, box, @grid.size()) + own
+}
+
 // A point's number among the drawn points if it's drawn, and otherwise among the skipped ones.
 spec fn Study.number_of(self, point: Point) -> Int {
-  index = @grid.index_of(point)
-  1 + if @draws(point) { @drawn_among(index) } else { @skipped_among(index) }
+  1 + @rows_before(@draws(point), @extent().first_box_with(point), @grid.index_of(point))
 }
 
 // Whether this is the drawn point that has this number, with its own position and figures.
@@ -78,40 +92,30 @@ pub proof fn each_point_has_its_own_number(study: Study, point: Point, other: Po
 
   grid.no_point_is_missed(study.grid, point)
   grid.no_point_is_missed(study.grid, other)
-  first = study.grid.index_of(point)
-  second = study.grid.index_of(other)
-  counts_grow(study, 0, first)
-  counts_grow(study, first + 1, study.grid.size())
-  if first < second { counts_grow(study, first + 1, second) }
-  if second < first { counts_grow(study, second + 1, first) }
-}
-
-proof fn counts_grow(study: Study, from: Int, to: Int) {
-  require 0 <= from <= to <= study.grid.size()
-
-  claim study.drawn_among(from) <= study.drawn_among(to)
-  claim study.skipped_among(from) <= study.skipped_among(to)
-
-  if from < to { counts_grow(study, from, to - 1) }
 }
 
 // Each pass works the points out again, so that memory doesn't limit how fine the grid can be.
-// It returns how many it handled.
+// It goes box by box, and returns how many it handled.
 pub fn Study.each_drawn<E>(self, handle: fn(Drawn) fails E) -> Int {
   claim if succeeds { result == @drawn_count() }
 
   aspect = @aspect()
+  extent = @extent()
   var number = 0
-  for index in 0..@grid.size() {
-    invariant number == @drawn_among(index)
+  for box in 0..extent.boxes.size {
+    invariant number == @count_among(true, box, @grid.size())
 
-    point = @grid.point(index)
-    if not @extent().contains(point) { continue }
-    if survey(@projection, aspect, point) is :drawn(center, indicatrix) {
-      number += 1
-      drawn = Drawn { number, point, center, indicatrix }
-      prove @is_nth_drawn(drawn, number)
-      handle(drawn)
+    for index in 0..@grid.size() {
+      invariant number == @rows_before(true, box, index)
+
+      point = @grid.point(index)
+      if extent.first_box_with(point) != box { continue }
+      if survey(@projection, aspect, point) is :drawn(center, indicatrix) {
+        number += 1
+        drawn = Drawn { number, point, center, indicatrix }
+        prove @is_nth_drawn(drawn, number)
+        handle(drawn)
+      }
     }
   }
 
@@ -122,17 +126,22 @@ pub fn Study.each_skipped<E>(self, handle: fn(Skipped) fails E) -> Int {
   claim if succeeds { result == @skipped_count() }
 
   aspect = @aspect()
+  extent = @extent()
   var number = 0
-  for index in 0..@grid.size() {
-    invariant number == @skipped_among(index)
+  for box in 0..extent.boxes.size {
+    invariant number == @count_among(false, box, @grid.size())
 
-    point = @grid.point(index)
-    if not @extent().contains(point) { continue }
-    if survey(@projection, aspect, point) is :skipped(reason) {
-      number += 1
-      skipped = Skipped { number, point, reason }
-      prove @is_nth_skipped(skipped, number)
-      handle(skipped)
+    for index in 0..@grid.size() {
+      invariant number == @rows_before(false, box, index)
+
+      point = @grid.point(index)
+      if extent.first_box_with(point) != box { continue }
+      if survey(@projection, aspect, point) is :skipped(reason) {
+        number += 1
+        skipped = Skipped { number, point, reason }
+        prove @is_nth_skipped(skipped, number)
+        handle(skipped)
+      }
     }
   }
 
