@@ -1,7 +1,8 @@
-// tissot PROJECTION|compare [--pole LAT,LON | --center LAT,LON] [--region SOUTH,WEST,NORTH,EAST]
+// tissot PROJECTION|compare [--pole LAT,LON | --center LAT,LON] [--region SOUTH,WEST,NORTH,EAST]...
 //   [--spacing DEGREES] [-o FILE]
 import cli
 import io
+import system
 import ./aspect { Anchor, north_pole }
 import ./compare
 import ./grid { Degrees, Grid, Latitude, Longitude, Point, Spacing, vast_spacing }
@@ -38,10 +39,12 @@ data Options {
   pole: GivenPoint?,  // the point to use as the map's north pole, or an azimuthal map's center
   // the point to put in the middle of the whole map, north up (not with --pole)
   center: GivenPoint?,
-  region: GivenBox?,  // keep only the grid points in this box, edges included
+  region: List<GivenBox>,  // keep only the grid points in this box, edges included
   spacing: GivenSpacing = GivenSpacing { degrees: 30 },  // between grid points, at least 0.25
   out: cli.File?,  // save the SVG or the CSV here, instead of printing it
-} where pole is none or center is none, "--center can't be used with --pole"
+}
+  where pole is none or center is none, "--center can't be used with --pole",
+    region.size <= 12, "--region can't be given more than 12 times"
 
 Options is cli.Cli {
   subject as "PROJECTION",
@@ -111,13 +114,26 @@ GivenBox is FromText {
   }
 }
 
-fn region_fault(box: Box, grid: Grid) -> LogLine? {
-  if box.south > box.north { return "--region has SOUTH above NORTH" }
-  if Region { boxes: [box] }.count_points(grid) == 0 {
-    return "--region has no grid point at this spacing"
+// Each box is judged as if it were alone.
+fn region_fault(boxes: [Box], grid: Grid) -> LogLine? {
+  for at, box in boxes {
+    fault = box_fault(box, grid) else continue
+    if boxes.size == 1 { return "--region {fault}" }
+    return "--region box {at + 1} of {boxes.size} ({as_given(box)}) {fault}"
   }
 
   none
+}
+
+fn box_fault(box: Box, grid: Grid) -> LogLine? {
+  if box.south > box.north { return "has SOUTH above NORTH" }
+  if Region { boxes: [box] }.count_points(grid) == 0 { return "has no grid point at this spacing" }
+  none
+}
+
+fn as_given(box: Box) -> LogLine {
+  edges: List<Degrees> = [box.south, box.west, box.north, box.east]
+  system.unquoted_line(edges.map(edge => edge.text().without_trailing_zeros()).join(","))
 }
 
 // The limit has to apply to numbers that Degrees can't hold too, such as 1e-7 and 1e13.
@@ -147,11 +163,10 @@ fn is_vast(text: Str) -> Bool {
 fn main() -> u8 {
   options = cli.read<Options>("tissot") catch e { return cli.report(e) }
   grid = Grid { spacing: options.spacing.degrees }
-  region = options.region.map(given => Region { boxes: [given.box] })
-  if options.region is some(given) and region_fault(given.box, grid) is some(fault) {
-    return cli.report(cli.invalid("tissot", fault))
-  }
+  boxes = options.region.map(given => given.box)
+  if region_fault(boxes, grid) is some(fault) { return cli.report(cli.invalid("tissot", fault)) }
 
+  region: Region? = if boxes.is_empty() { none } else { Region { boxes } }
   anchor = options.anchor()
   io.save_or_print(options.out?.path(), add => match options.subject.projection {
     some(projection) => report.write(Study { projection, anchor, grid, region }, piece => {

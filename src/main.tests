@@ -335,3 +335,171 @@ test "compare ranks the projections for a pole, which has no weight" with scenar
       """,
   )
 }
+
+const united_states = "-r 25,-125,49,-67 -r 54,-168,71,-141 -r 19,-160,22,-155 -c 45,-115 -s 5"
+
+// Each has one grid point at a spacing of 10°.
+fn tiny_boxes(count: Size) -> Text {
+  List.filled_by(count, at => "-r 30,{20 * at - 160},30,{20 * at - 160}").join(" ")
+}
+
+test "compare ranks the projections for the United States" with scenarios {
+  check_comparison(
+    "compare {united_states}",
+    """
+      projection,score,mean_angle,max_angle,min_area,max_area,measured,hidden,skipped
+      azimuthal-equidistant,2.297,1.77,5.91,1.000,1.109,82,0,0
+      equirectangular,2.543,1.54,8.58,1.000,1.162,82,0,0
+      hammer,2.785,2.47,7.57,1.000,1.000,82,0,0
+      azimuthal-equal-area,2.948,2.67,8.91,1.000,1.000,82,0,0
+      mercator,3.052,0.00,0.00,1.000,1.350,82,0,0
+      stereographic,3.616,0.00,0.00,1.000,1.365,82,0,0
+      sinusoidal,3.726,3.16,10.34,1.000,1.000,82,0,0
+      cylindrical-equal-area,4.068,3.08,17.12,1.000,1.000,82,0,0
+      orthographic,7.315,5.55,19.39,0.712,1.000,82,0,0
+      winkel-tripel,9.536,10.82,11.93,0.818,0.896,82,0,0
+      mollweide,9.776,11.13,12.15,1.000,1.000,82,0,0
+      gnomonic,13.175,5.55,19.39,1.000,2.774,82,0,0
+      equal-earth,13.667,15.51,17.01,1.000,1.000,82,0,0
+      """,
+  )
+}
+
+test "compare ranks the projections for islands in three boxes" with scenarios {
+  check_comparison(
+    "compare --region 32.5,-17.5,33,-16.5 --center 38,-18 --region 37,-9.5,42,-6.5 --spacing 0.5 -r 37,-31,39.5,-25",
+    """
+      projection,score,mean_angle,max_angle,min_area,max_area,measured,hidden,skipped
+      equirectangular,0.082,0.04,0.26,1.000,1.005,161,0,0
+      mercator,0.106,0.00,0.00,1.000,1.009,161,0,0
+      cylindrical-equal-area,0.126,0.08,0.53,1.000,1.000,161,0,0
+      stereographic,0.151,0.00,0.00,1.004,1.016,161,0,0
+      hammer,0.160,0.16,0.46,1.000,1.000,161,0,0
+      azimuthal-equidistant,0.177,0.19,0.31,1.001,1.005,161,0,0
+      sinusoidal,0.218,0.19,0.67,1.000,1.000,161,0,0
+      azimuthal-equal-area,0.255,0.28,0.47,1.000,1.000,161,0,0
+      orthographic,0.534,0.56,0.94,0.984,0.996,161,0,0
+      gnomonic,0.685,0.56,0.94,1.012,1.050,161,0,0
+      winkel-tripel,10.024,11.47,11.51,0.818,0.821,161,0,0
+      mollweide,10.475,11.98,12.01,1.000,1.000,161,0,0
+      equal-earth,14.867,16.97,17.01,1.000,1.000,161,0,0
+      """,
+  )
+}
+
+test "compare ranks the projections for two boxes, one of them on the seam" with scenarios {
+  check_comparison(
+    "compare -r 50,-8,58,2 -r -20,175,-15,-175 -s 5",
+    """
+      projection,score,mean_angle,max_angle,min_area,max_area,measured,hidden,skipped
+      equirectangular,19.203,12.64,31.45,1.035,1.743,8,0,2
+      equal-earth,19.695,21.62,27.66,1.000,1.000,8,0,2
+      winkel-tripel,21.749,21.09,32.55,1.033,1.141,8,0,2
+      mollweide,21.984,22.41,34.34,1.000,1.000,8,0,2
+      mercator,22.132,0.00,0.00,1.072,3.040,8,0,2
+      cylindrical-equal-area,31.387,24.62,60.65,1.000,1.000,8,0,2
+      azimuthal-equidistant,31.674,27.95,40.09,1.065,2.043,10,0,0
+      sinusoidal,34.902,30.72,55.16,1.000,1.000,8,0,2
+      hammer,36.739,36.04,54.25,1.000,1.000,8,0,2
+      stereographic,43.353,0.00,0.00,1.209,9.239,10,0,0
+      azimuthal-equal-area,44.204,42.31,60.65,1.000,1.000,10,0,0
+      orthographic,11.981,13.43,15.23,0.766,0.819,4,6,0
+      gnomonic,12.882,13.43,15.23,1.819,2.225,4,6,0
+      """,
+  )
+}
+
+test "compare ranks the projections for twelve boxes" with scenarios {
+  check_comparison(
+    "compare {tiny_boxes(12)} -c 40,-50 -s 10",
+    """
+      projection,score,mean_angle,max_angle,min_area,max_area,measured,hidden,skipped
+      equirectangular,5.646,3.02,11.40,1.000,1.221,12,0,0
+      mercator,7.058,0.00,0.00,1.001,1.490,12,0,0
+      cylindrical-equal-area,8.813,6.02,22.69,1.000,1.000,12,0,0
+      winkel-tripel,12.019,13.22,18.21,0.824,0.947,12,0,0
+      azimuthal-equidistant,12.555,9.22,22.43,1.009,1.483,12,0,0
+      hammer,14.609,11.13,34.65,1.000,1.000,12,0,0
+      mollweide,14.764,15.67,28.54,1.000,1.000,12,0,0
+      equal-earth,15.157,17.24,20.53,1.000,1.000,12,0,0
+      azimuthal-equal-area,16.098,13.96,34.03,1.000,1.000,12,0,0
+      sinusoidal,19.478,14.55,45.29,1.000,1.000,12,0,0
+      stereographic,20.805,0.00,0.00,1.026,3.339,12,0,0
+      orthographic,68.369,38.62,111.65,0.094,0.975,12,0,0
+      gnomonic,37.164,14.57,33.92,1.080,6.067,8,4,0
+      """,
+  )
+}
+
+test "the report of the United States goes box by box" with scenarios {
+  with_tool(() => {
+    expect run_command("azimuthal-equal-area {united_states} -o usa.svg") == CommandResult {}
+    svg = read_file("usa.svg") else panic("the map was saved")
+    ellipses = svg.lines().filter(line => line.contains("<ellipse "))
+    expect ellipses.size == 82
+    for (number, position) in [
+      (1, "45°N 125°W"),
+      (60, "25°N 70°W"),
+      (61, "70°N 165°W"),
+      (80, "55°N 145°W"),
+      (81, "20°N 160°W"),
+      (82, "20°N 155°W"),
+    ] {
+      expect ellipses[number - 1].contains("<title>{position}</title>")
+      expect ellipses[number - 1].ends_with(">{number}</text></g>")
+    }
+  })
+}
+
+test "boxes that overlap or repeat compare as the one box that they make up" with scenarios {
+  with_tool(() => {
+    expect run_command("compare -r 0,170,90,-150 -r 0,120,90,180 -r 0,170,90,-150 -r 30,150,30,150")
+      == run_command("compare -r 0,120,90,-150")
+  })
+}
+
+fn check_refusal(arguments: Str, message: Str) {
+  for subject in ["hammer", "compare", "hammer -o old.svg", "compare -o new.csv"] {
+    expect run_command("{subject} {arguments}")
+      == CommandResult { exit_code: 2, stderr: "tissot: {message} (see --help)\n" }
+  }
+
+  expect read_file("old.svg") == "an earlier report" and read_file("new.csv") is none
+}
+
+test "a thirteenth box is refused, even if it's a repeat" with scenarios {
+  with_tool(() => {
+    for boxes in [tiny_boxes(13), "{tiny_boxes(12)} {tiny_boxes(1)}"] {
+      check_refusal("{boxes} -c 40,-50 -s 10", "--region can't be given more than 12 times")
+    }
+  })
+}
+
+test "a refusal says which box is at fault" with scenarios {
+  with_tool(() => {
+    check_refusal(
+      "-r 19,-160,22,-155 -r 25,-125,49,-67",
+      "--region box 1 of 2 (19,-160,22,-155) has no grid point at this spacing",
+    )
+    check_refusal(
+      "-r 71,-168,54,-141 -r 25,-125,49,-67 -s 5",
+      "--region box 1 of 2 (71,-168,54,-141) has SOUTH above NORTH",
+    )
+  })
+}
+
+test "a box that's refused alone is refused wherever it stands" with scenarios {
+  at = each(0..3)
+  with_tool(() => {
+    for (box, message) in [
+      ("1,1,2.5,2", "--region box {at + 1} of 3 (1,1,2.5,2) has no grid point at this spacing"),
+      ("30,0,0,30", "--region box {at + 1} of 3 (30,0,0,30) has SOUTH above NORTH"),
+      ("0,0,30", "--region {GivenBox.misfit}"),
+      ("0,0,91,30", "--region {GivenBox.misfit}"),
+    ] {
+      var boxes: List<Text> = ["-r -90,-180,90,180", "-r 0,0,30,30"]
+      boxes.insert(at, "-r {box}")
+      check_refusal(boxes.join(" "), message)
+    }
+  })
+}
