@@ -146,6 +146,12 @@ if __name__ == "__main__":
         assert check(name, "20,40", "0.25", "30,30,30.25,30").enlargement == 100
         assert check(name, "20,40", 30, "30,30,30,60").report.parts["key"][0].get("r") == "40"
 
+        # One picture suits all of the boxes. A point that's given twice is still one ellipse.
+        states = "25,-125,49,-67 54,-168,71,-141 19,-160,22,-155"
+        assert check(name, "45,-115", 5, states).enlargement > 1
+        assert check(name, "20,40", 30, "30,30,30,30 30,60,30,60").enlargement > 1
+        assert check(name, "20,40", 30, "30,30,30,30 29,29,31,31").enlargement == 1
+
     # 260° is just two thirds of this picture's width.
     assert check("equirectangular", "0,0", 10, "0,-120,10,140").enlargement == 1
     assert check("equirectangular", "0,0", 10, "0,-120,10,130").enlargement > 1

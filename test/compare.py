@@ -2,6 +2,7 @@
 """Checks each line of `compare` against that projection's own report, and against the model."""
 import csv
 from decimal import Decimal
+from itertools import permutations
 from math import asin, cos, degrees, log, radians, sqrt
 
 from model import AZIMUTHAL, WORLD, axes, pole_for, slopes
@@ -11,8 +12,14 @@ HIDDEN = ("beyond the horizon", "outside the map's frame")
 
 
 def grid_points(spacing, region):
-    """Walks east from the region's western edge, a whole degree at a time."""
-    south, west, north, east = map(int, (region or "-90,-180,90,180").split(","))
+    """Goes box by box, and leaves out a point that it has had already."""
+    boxes = (region or "-90,-180,90,180").split()
+    return list(dict.fromkeys(point for box in boxes for point in box_points(spacing, box)))
+
+
+def box_points(spacing, box):
+    """Walks east from the box's western edge, a whole degree at a time."""
+    south, west, north, east = map(int, box.split(","))
     walked = range(west, east + (361 if east < west else 1))
     longitudes = sorted({180 - (180 - lon) % 360 for lon in walked})
     return [
@@ -54,12 +61,18 @@ def check(spacing, region, pole=None, center=None):
         return not line["score"], int(line["hidden"]), Decimal(line["score"] or 0), line["projection"]
 
     assert lines == sorted(lines, key=rank)
+    for boxes in permutations((region or "").split()):
+        reordered = " ".join(boxes)
+        assert run("compare", spacing=spacing, region=reordered, pole=pole, center=center) == output
+
     for line in lines:
         name = line["projection"]
         report = Report(name, pole, spacing, region=region, center=center)
         drawn = [point_of(*row[1:3]) for row in report.measured]
         skipped = [point_of(*row[:2]) for row in report.skipped]
-        assert sorted(drawn + skipped) == sorted(grid_points(spacing, region))
+        points = grid_points(spacing, region)
+        assert sorted(drawn + skipped) == sorted(points)
+        assert all(table == sorted(table, key=points.index) for table in (drawn, skipped))
 
         hidden = sum(row[2] in HIDDEN for row in report.skipped)
         counts = [int(line[column]) for column in ("measured", "hidden", "skipped")]
@@ -85,3 +98,8 @@ if __name__ == "__main__":
     # Some points are so near a cut that they're given up, or their area scale needs an exponent.
     check(45, None, pole="45.000001,0")
     check(45, None, center="44.999,45")
+
+    # These boxes are apart, overlap, or share just an edge, 180° or a pole.
+    check(10, "25,-125,49,-67 54,-168,71,-141 19,-160,22,-155", center="45,-115")
+    check(15, "-30,0,15,45 0,30,45,75 0,30,15,45 -30,-30,0,0", center="0,120")
+    check(30, "0,-180,90,-150 -30,150,90,180 -90,10,90,20", pole="90,0")

@@ -119,3 +119,10 @@ if __name__ == "__main__":
     check("orthographic", "0.000001,0", 10)
     region = "-89.999999,-179.999999,-29.999999,-100.000001"
     check("mollweide", "-89.999999,-179.999999", "29.999999", region)
+
+    # Each box has a line in the heading, which pushes the map down.
+    for count in (2, 3, 12):
+        check("mollweide", "-89.999999,-179.999999", "29.999999", " ".join([region] * count))
+        strips = " ".join(f"-90,{30 * at - 180},90,{30 * at - 160}" for at in range(count))
+        check("cylindrical-equal-area", "90,0", 10, strips)
+        check("orthographic", "0,-150", 10, strips)

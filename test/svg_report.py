@@ -7,8 +7,13 @@ from decimal import Decimal
 
 
 def run(name, **options):
-    """Leaves out an option whose value is None."""
-    given = [f"--{option}={value}" for option, value in options.items() if value is not None]
+    """Leaves out an option whose value is None, and repeats one for each word of its value."""
+    given = [
+        f"--{option}={word}"
+        for option, value in options.items()
+        if value is not None
+        for word in str(value).split()
+    ]
     command = [os.environ["PROGRAM"], name, *given]
     return subprocess.run(command, check=True, capture_output=True, encoding="utf-8").stdout
 
