@@ -6,7 +6,7 @@ import ./grid { Grid, Point }
 import ./indicatrix { Indicatrix }
 import ./projections { Projection }
 import ./region { Region }
-import ./study { Study }
+import ./study { Study, counts_add_up }
 import ./survey { survey }
 
 const header = "projection,score,mean_angle,max_angle,min_area,max_area,measured,hidden,skipped"
@@ -67,6 +67,7 @@ fn summary_of(study: Study) -> Summary {
     }
   }
 
+  proof counts_add_up(study, study.grid.size())
   Summary { projection: study.projection, measured, hidden, skipped, tally }
 }
 

@@ -111,7 +111,8 @@ pub fn Panel.draw<E>(self, study: Study, top: Int, emit: fn(Html) fails E) {
     <path id="outline" d="{border}Z" fill="none" stroke="#33475b" stroke-width="1.2"/>{@frame()}
     <g id="ellipses" stroke="#22303f" stroke-width="{figures.radius(min(@radius / 16.0, 0.8))}" text-anchor="middle">
     """)
-  _ = study.each_drawn(drawn => write_ellipse(drawn, self, emit))
+  count = study.each_drawn(drawn => write_ellipse(drawn, self, emit))
+  prove write_ellipse.calls.size == count
   emit("</g></g></svg>")
 }
 

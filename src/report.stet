@@ -7,7 +7,7 @@ import ./grid { Point, vast_spacing }
 import ./map { Band, Panel }
 import ./box { Box }
 import ./region { Region }
-import ./study { Study }
+import ./study { Study, counts_add_up }
 import ./tables { Layout }
 
 // In pixels.
@@ -74,6 +74,7 @@ pub fn write<E>(study: Study, emit: fn(Html) fails E) {
 
   panel = Panel(study)
   drawn_count = study.count_drawn()
+  proof counts_add_up(study, study.grid.size())
   skipped_count = study.extent().count_points(study.grid) - drawn_count
   box_lines = if study.region is some(region) { region_lines(region) } else { [] }
   map_top = heading_height + box_lines.size * box_line_height

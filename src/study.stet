@@ -92,6 +92,76 @@ pub proof fn each_point_has_its_own_number(study: Study, point: Point, other: Po
 
   grid.no_point_is_missed(study.grid, point)
   grid.no_point_is_missed(study.grid, other)
+  box = study.extent().first_box_with(point)
+  number_is_in_its_box(study, point, box)
+  counts_grow(study, study.draws(point), box + 1, study.extent().boxes.size, study.grid.size())
+  numbers_go_box_by_box(study, point, other)
+  numbers_go_box_by_box(study, other, point)
+}
+
+// Both tables go box by box in the order given, and within a box in the grid's order.
+pub proof fn numbers_go_box_by_box(study: Study, point: Point, other: Point) {
+  require study.has(point), study.has(other)
+
+  claim if study.draws(point) == study.draws(other) and study.comes_before(point, other) {
+    study.number_of(point) < study.number_of(other)
+  }
+
+  grid.no_point_is_missed(study.grid, point)
+  grid.no_point_is_missed(study.grid, other)
+  box = study.extent().first_box_with(point)
+  other_box = study.extent().first_box_with(other)
+  number_is_in_its_box(study, point, box)
+  number_is_in_its_box(study, other, other_box)
+  first = study.grid.index_of(point)
+  second = study.grid.index_of(other)
+  if box < other_box {
+    counts_grow(study, study.draws(point), box + 1, other_box, study.grid.size())
+  }
+
+  if first < second { rows_grow(study, study.draws(point), box, first + 1, second) }
+}
+
+spec fn Study.comes_before(self, point: Point, other: Point) -> Bool {
+  box = @extent().first_box_with(point)
+  other_box = @extent().first_box_with(other)
+  box < other_box or (box == other_box and @grid.index_of(point) < @grid.index_of(other))
+}
+
+proof fn number_is_in_its_box(study: Study, point: Point, box: Int) {
+  require study.has(point), box == study.extent().first_box_with(point)
+
+  claim study.rows_before(study.draws(point), box, 0)
+    < study.number_of(point)
+    <= study.rows_before(study.draws(point), box + 1, 0)
+
+  grid.no_point_is_missed(study.grid, point)
+  index = study.grid.index_of(point)
+  rows_grow(study, study.draws(point), box, 0, index)
+  rows_grow(study, study.draws(point), box, index + 1, study.grid.size())
+}
+
+proof fn rows_grow(study: Study, is_drawn: Bool, box: Int, from: Int, to: Int) {
+  require 0 <= from <= to <= study.grid.size()
+
+  claim study.rows_before(is_drawn, box, from) <= study.rows_before(is_drawn, box, to)
+
+  if from < to { rows_grow(study, is_drawn, box, from, to - 1) }
+}
+
+proof fn counts_grow(study: Study, is_drawn: Bool, fewer: Int, more: Int, count: Int) {
+  require fewer <= more
+
+  claim study.count_among(is_drawn, fewer, count) <= study.count_among(is_drawn, more, count)
+
+  if count > 0 { counts_grow(study, is_drawn, fewer, more, count - 1) }
+}
+
+pub proof fn counts_add_up(study: Study, count: Int) {
+  claim study.drawn_among(count) + study.skipped_among(count)
+    == study.extent().points_among(study.grid, count)
+
+  if count > 0 { counts_add_up(study, count - 1) }
 }
 
 // Each pass works the points out again, so that memory doesn't limit how fine the grid can be.

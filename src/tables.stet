@@ -108,7 +108,8 @@ pub fn write_measured<E>(study: Study, layout: Layout, emit: fn(Html) fails E) {
     )
   )
   emit("<g id=\"measured\" font-size=\"11\">")
-  _ = study.each_drawn(drawn => write_measured_row(drawn, layout, emit))
+  count = study.each_drawn(drawn => write_measured_row(drawn, layout, emit))
+  prove write_measured_row.calls.size == count
   emit("</g>")
 }
 
@@ -136,7 +137,8 @@ pub fn write_skipped<E>(study: Study, layout: Layout, emit: fn(Html) fails E) {
 
   emit(layout.heading("{layout.row_count.with_noun("point", "points")} skipped", skipped_columns))
   emit("<g id=\"skipped\" font-size=\"11\">")
-  _ = study.each_skipped(skipped => write_skipped_row(skipped, layout, emit))
+  count = study.each_skipped(skipped => write_skipped_row(skipped, layout, emit))
+  prove write_skipped_row.calls.size == count
   emit("</g>")
 }
 
