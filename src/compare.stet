@@ -37,6 +37,30 @@ spec fn hidden_among(study: Study, count: Int) -> Int {
   hidden_among(study, count - 1) + if is_hidden { 1 } else { 0 }
 }
 
+// Takes in the region's measured points among the grid's first `count`, in the grid's order.
+spec fn tally_among(study: Study, count: Int) -> Tally {
+  if count <= 0 or count > study.grid.size() { return Tally {} }
+  point = study.grid.point(count - 1)
+  var tally = tally_among(study, count - 1)
+  if study.extent().has(point) and study.outcome(point) is :drawn(_, shape) {
+    tally.add(shape, weight_of(point))
+  }
+
+  tally
+}
+
+// Only the region's points matter, and not how they're split into boxes or the order of those.
+pub proof fn order_of_boxes_is_ignored(study: Study, region: Region, count: Int) {
+  require every point: Point { study.extent().has(point) == region.has(point) }
+
+  claim identical(tally_among(study, count), tally_among(Study { ..study, region }, count))
+  claim hidden_among(study, count) == hidden_among(Study { ..study, region }, count)
+  claim study.drawn_among(count) == Study { ..study, region }.drawn_among(count)
+  claim study.skipped_among(count) == Study { ..study, region }.skipped_among(count)
+
+  if count > 0 { order_of_boxes_is_ignored(study, region, count - 1) }
+}
+
 // This makes one pass of its own, which takes half the time of the study's two. It goes in the
 // grid's order and not box by box, so the order of the boxes can't even change how a sum is
 // rounded.
@@ -48,12 +72,15 @@ fn summary_of(study: Study) -> Summary {
   claim result.measured + result.hidden + result.skipped
     == study.extent().points_among(study.grid, study.grid.size())
 
+  claim identical(result.tally, tally_among(study, study.grid.size()))
+
   aspect = study.aspect()
   extent = study.extent()
   var tally = Tally {}, measured = 0, hidden = 0, skipped = 0
   for index in 0..study.grid.size() {
     invariant measured == study.drawn_among(index) and hidden == hidden_among(study, index)
     invariant hidden + skipped == study.skipped_among(index)
+    invariant identical(tally, tally_among(study, index))
 
     point = study.grid.point(index)
     if not extent.contains(point) { continue }

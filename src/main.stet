@@ -116,6 +116,10 @@ GivenBox is FromText {
 
 // Each box is judged as if it were alone.
 fn region_fault(boxes: [Box], grid: Grid) -> LogLine? {
+  claim (result is none) == every box in boxes {
+    box.south <= box.north and Region { boxes: [box] }.points_among(grid, grid.size()) != 0
+  }
+
   for at, box in boxes {
     fault = box_fault(box, grid) else continue
     if boxes.size == 1 { return "--region {fault}" }
