@@ -15,7 +15,7 @@ for one region.
 | `PROJECTION` | A world map: `equirectangular`, `mercator`, `cylindrical-equal-area`, `sinusoidal`, `mollweide`, `equal-earth`, `hammer` or `winkel-tripel`. Or an azimuthal one: `azimuthal-equidistant`, `azimuthal-equal-area`, `stereographic`, `orthographic` or `gnomonic`. Or `compare`, to rank them all. |
 | `-p`, `--pole LAT,LON` | The point to use as a world map's north pole, or as an azimuthal map's center. South and west are negative. The default is `90,0`, and `90,LON` just moves the central meridian. |
 | `-c`, `--center LAT,LON` | The point to put in the middle of the whole map, with its meridian upright and north up. On an azimuthal map it's the same as `--pole`, and on a world map `--center -30,20` measures as `--pole 60,20` does. It can't be used with `--pole`. |
-| `-r`, `--region SOUTH,WEST,NORTH,EAST` | Keeps only the grid points in this box, edges included, and enlarges the picture to suit. |
+| `-r`, `--region SOUTH,WEST,NORTH,EAST` | Keeps only the grid points in this box, edges included, and enlarges the picture to suit. Give it up to 12 times for a region in several boxes. |
 | `-s`, `--spacing DEGREES` | The distance between grid points, 30 by default. The finest is 0.25, for every projection, pole and region. |
 | `-o`, `--out FILE` | Saves the SVG or the CSV, all or nothing, instead of printing it. |
 
@@ -54,7 +54,7 @@ A point weighs the cosine of its latitude on the earth, so a pole weighs nothing
 score come first. Then the order is by fewest hidden, lowest score as printed, and name.
 
 ## Regions
-The box runs east from WEST, so 170 to -170 crosses 180°, -180 to 180 goes all round, and 10 to 10
+A box runs east from WEST, so 170 to -170 crosses 180°, -180 to 180 goes all round, and 10 to 10
 is one meridian. A pole is inside if the box reaches its latitude, whatever the longitudes. The
 points keep their usual order, and are numbered from 1. A box with SOUTH above NORTH, or with no
 grid point, is refused.
@@ -64,6 +64,28 @@ or height, and is cut off at a thin frame. It's never reduced, nor enlarged over
 fewer than two ellipses it's the whole map. The least gap between its meridians and parallels is 10°
 divided by the enlargement. The key's circle still shows true scale, with a radius of 40 pixels at
 most. A region doesn't turn the map, so one that lies across the seam is split unless you center it.
+
+### Several boxes
+A plate of the United States shows Alaska and Hawaii too. One box round all three has 220 points at
+5°, and a box for each keeps just the 82 that matter:
+
+    $ tmp/main compare -r 25,-125,49,-67 -r 54,-168,71,-141 -r 19,-160,22,-155 -c 45,-115 -s 5
+    projection,score,mean_angle,max_angle,min_area,max_area,measured,hidden,skipped
+    azimuthal-equidistant,2.297,1.77,5.91,1.000,1.109,82,0,0
+    equirectangular,2.543,1.54,8.58,1.000,1.162,82,0,0
+    hammer,2.785,2.47,7.57,1.000,1.000,82,0,0
+    …
+    $ tmp/main azimuthal-equal-area -r 25,-125,49,-67 -r 54,-168,71,-141 -r 19,-160,22,-155 \
+        -c 45,-115 -s 5 -o usa.svg
+
+The table and the list of skipped points go box by box, in the order given, and the numbers run on.
+So Alaska has rows 61 to 80, and Hawaii 81 and 82. A point that boxes share counts once, and is listed
+under the first of them. The heading has a line for each box, and the one picture is enlarged to suit
+all of the ellipses. Each line of `compare` covers the whole region, whatever the order of its boxes.
+
+A thirteenth box is refused, and so is any that would be refused alone. At the default spacing:
+
+    tissot: --region box 3 of 3 (19,-160,22,-155) has no grid point at this spacing (see --help)
 
 ## Why a point is skipped
 | Reason | Where |
@@ -80,14 +102,20 @@ most. A region doesn't turn the map, so one that lies across the seam is split u
 Proved:
 - The grid has every crossing of the spacing's multiples exactly once, and nothing else.
 - No grid has more than 1,040,000 points.
-- A point is in a region exactly when it's in that box, by the rules above. Without `--region`, every
-  grid point counts.
+- A point is in a region exactly when it's in one of its boxes, by the rules above. Without
+  `--region`, every grid point counts.
+- The check of the boxes finds fault exactly when one of them has SOUTH above NORTH or no grid point.
+  Reading them, the limit of 12, the message and the exit code are only tested.
 - A finished report has written each of its region's grid points exactly once, and no other: as an
   ellipse and a table row, which get the same number and the same figures, or else as a skipped point
   with its own reason. The region has no say in a point's figures or reason. This stops at the three
   functions that are handed one entry each. The text that they make is only tested.
+- The rows of both tables are numbered box by box, in the order given, and within a box in the grid's
+  order. A point that boxes share goes with the first of them.
 - The three counts that `compare` works out for a projection are those of its own report, and add up
   to the region's grid points. Its figures, its order and the text of its lines are only tested.
+- Those counts, and the sums and extremes behind its figures, depend only on which points the region
+  has. The order of the boxes, and any overlap, can't change them by a single bit.
 - Both ends of every difference lie strictly between the map's cuts, so none reaches across a seam,
   a world map's pole, a horizon or the point opposite the center.
 - A point is called infinitely distorted exactly when it's on a list of the projections' singular
@@ -120,7 +148,8 @@ Only tested:
   gap between its lines (test/closeup.py). Enlarged up to 100 times, the lines and the border still
   keep within a quarter of a pixel of their course.
 - 117 reports without `--center` or `--region` are the same, byte for byte, as before there were such
-  options (test/unchanged.sh).
+  options. 78 more, and 6 comparisons, with one `--region` or none, are the same as before there could
+  be several (test/unchanged.sh).
 - Up to the cuts, equal-area maps keep an area scale of 1, conformal maps have no angular error, and
   the scales match the textbook's formulas for the nine projections that have simple ones.
 - An ellipse has the color that the key gives for its row's angular error (test/colors.py).
@@ -131,5 +160,5 @@ Only tested:
 - The border is solid and dark all round, with no meridian or parallel over it. Those show everywhere
   inside it, and the ellipses are on top of both (test/border.py).
 - A spacing under 0.25° is refused with nothing written, and no wider one is refused for its size.
-  The finest grid runs to its end (test/finest.sh, test/finest_compare.sh).
+  The finest grid runs to its end (test/finest.sh, test/finest_compare.sh, test/finest_boxes.sh).
 - A failed save leaves the old file.

@@ -17,12 +17,17 @@ import ./study { Study }
 // equal-earth, hammer, winkel-tripel, azimuthal-equidistant, azimuthal-equal-area, stereographic,
 // orthographic and gnomonic.
 //
-// A region runs east from WEST, so 170 to -170 crosses 180°, -180 to 180 goes all round, and 10 to
-// 10 is one meridian. It has a pole if it reaches that latitude. It needs at least one grid point,
-// and SOUTH can't be above NORTH. Its picture is enlarged, up to 100 times, until the ellipses span
-// two thirds of it, and is then cut off at a frame.
+// A box runs east from WEST, so 170 to -170 crosses 180°, -180 to 180 goes all round, and 10 to 10
+// is one meridian. It has a pole if it reaches that latitude. It needs at least one grid point, and
+// SOUTH can't be above NORTH.
 //
-// With `compare` in place of PROJECTION, it writes CSV with a line for every projection.
+// Give --region up to 12 times for a region in several boxes. The table and the skipped points go
+// box by box, in the order given, and a point that boxes share is listed once, under the first. A
+// region has one picture, which is enlarged, up to 100 times, until the ellipses span two thirds of
+// it, and is then cut off at a frame.
+//
+// With `compare` in place of PROJECTION, it writes CSV with a line for every projection, which
+// covers the whole region, whatever the order of its boxes.
 // - score is 100 times the standard deviation of the natural logarithms of each point's largest and
 // smallest scale. Lower is better.
 // - mean_angle and max_angle are the mean and the largest angular error.

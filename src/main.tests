@@ -64,6 +64,7 @@ test "the help explains the center, the region and each column of a comparison" 
       expect help.contains(words)
     }
 
+    expect help.contains("--region up to 12 times") and help.contains("box by box")
     header = run_command("compare -s 180").stdout.lines()[0]
     for column in header.split(',') { expect help.contains(column) }
   })
