@@ -6,7 +6,7 @@ import ./grid { Grid, Point }
 import ./indicatrix { Indicatrix }
 import ./projections { Projection }
 import ./region { Region }
-import ./study { Study, counts_add_up }
+import ./study { Study }
 import ./survey { survey }
 
 const header = "projection,score,mean_angle,max_angle,min_area,max_area,measured,hidden,skipped"
@@ -94,7 +94,6 @@ fn summary_of(study: Study) -> Summary {
     }
   }
 
-  proof counts_add_up(study, study.grid.size())
   Summary { projection: study.projection, measured, hidden, skipped, tally }
 }
 

@@ -137,6 +137,8 @@ proof fn number_is_in_its_box(study: Study, point: Point, box: Int) {
 
   grid.no_point_is_missed(study.grid, point)
   index = study.grid.index_of(point)
+
+  // The box's rows start no later than this point's, and end no sooner.
   rows_grow(study, study.draws(point), box, 0, index)
   rows_grow(study, study.draws(point), box, index + 1, study.grid.size())
 }
