@@ -99,44 +99,52 @@ A thirteenth box is refused, and so is any that would be refused alone. At the d
 | too near the edge to measure | So near a cut that a step short enough to miss it is lost in rounding. This only happens within 0.01°. |
 
 ## What's proved, and what isn't
+The proofs are about which points a report has, their order, and why any are skipped. These are only
+tested:
+- that the figures and the picture are right, and so the scores and the ranking of `compare`
+- reading the command line, with its limit of 12 boxes, its messages and its exit codes
+- turning each ellipse, row and line of `compare` into text
+- turning the earth for `--pole` or `--center`. The proofs go by a point's position after that turn,
+  rounded to 1e-12°, so a point that near a cut counts as on it.
+
+A *cut* is where a map breaks off: its seam, a world map's pole, a horizon, or the point opposite an
+azimuthal map's center. Distances from a cut are in the map's own latitude or longitude.
+
 Proved:
-- The grid has every crossing of the spacing's multiples exactly once, and nothing else.
-- No grid has more than 1,040,000 points.
+- The grid has each point whose latitude and longitude are multiples of the spacing, exactly once,
+  and no other. It never has more than 1,040,000.
 - A point is in a region exactly when it's in one of its boxes, by the rules above. Without
   `--region`, every grid point counts.
-- The check of the boxes finds fault exactly when one of them has SOUTH above NORTH or no grid point.
-  Reading them, the limit of 12, the message and the exit code are only tested.
-- A finished report has written each of its region's grid points exactly once, and no other: as an
-  ellipse and a table row, which get the same number and the same figures, or else as a skipped point
-  with its own reason. The region has no say in a point's figures or reason. This stops at the three
-  functions that are handed one entry each. The text that they make is only tested.
-- The rows of both tables are numbered box by box, in the order given, and within a box in the grid's
-  order. A point that boxes share goes with the first of them.
-- The three counts that `compare` works out for a projection are those of its own report, and add up
-  to the region's grid points. Its figures, its order and the text of its lines are only tested.
-- Those counts, and the sums and extremes behind its figures, depend only on which points the region
-  has. The order of the boxes, and any overlap, can't change them by a single bit.
-- Both ends of every difference lie strictly between the map's cuts, so none reaches across a seam,
-  a world map's pole, a horizon or the point opposite the center.
-- A point is called infinitely distorted exactly when it's on a list of the projections' singular
-  places. No derivative has a say in it. That the list is right is only tested.
-- Any other reason that's given is true of the point too, and no point is drawn that's on a cut,
-  beyond the horizon or outside the frame. "Too near the edge" is true if the point is within 0.01°
-  of a cut, in the map's own latitude or longitude. Which of those points are given up isn't proved.
-- Each row gets a rectangle of its own inside its table. Both tables are on the page, clear of each
-  other and of the room that's kept for the map and the key. That the text stays in its place is
+- Once the boxes are read, they pass their check exactly when each has a grid point and none has
+  SOUTH above NORTH.
+- A finished report has each of its region's grid points exactly once, and no other. A point is
+  either skipped, with its own reason, or has an ellipse and a table row with the same number and
+  figures. The region never changes a point's figures or reason.
+- The table and the list of skipped points go box by box, in the order given, and within a box in
+  the grid's order. A point that boxes share goes with the first of them.
+- For each projection, `compare` counts the same measured, hidden and skipped points as its report
+  has, and they add up to the region's grid points.
+- Reordering the boxes, or splitting the same points into other boxes, can't change those counts, or
+  the totals and extremes that `compare` works out its figures from.
+- The nearby points from which a scale is measured are never on a cut, or across one.
+- A point is called infinitely distorted exactly when it's on a fixed list of the places where that
+  projection's scale has no bound, and never because of a measurement. That the list is right is
   only tested.
-
-What's proved of a point's reason goes by its rotated position, which is rounded to 1e-12°. So a
-point that near a singular place is called infinitely distorted too. The rotation is only tested.
+- Every other reason that's given is true of its point. No point is drawn that's on a cut, beyond
+  the horizon or outside the map's frame.
+- Only a point within 0.01° of a cut can be "too near the edge to measure". Which of those points are
+  given up isn't proved.
+- Each row gets a space of its own inside its table. Both tables fit on the page, clear of each other
+  and of the room that's kept for the heading, the map and the key. That what's drawn stays in its
+  space is only tested.
 
 Checked on every run, and tested never to fail:
 - Each computed number is turned into a decimal before it's written, so a NaN or an infinity would
   stop the program instead of reaching the SVG or the CSV.
-- A point in the frame that's 0.01° or more from every cut is proved never to be skipped. Its
-  measurement is still checked, and one that rounding had spoiled would stop the program.
+- A point on the map that's 0.01° or more from every cut is proved never to be skipped. If rounding
+  had spoiled its measurement, the program would stop instead.
 
-Only tested:
+What the tests check:
 - The table, the ellipses, the reasons and the outline agree with an independent model that works to
   70 digits (test/model.py). It covers every projection in six aspects, and in 54 more that put grid
   points from 0.000001° to 0.2° from the map's poles, its seam, its horizon and the point opposite
