@@ -219,10 +219,10 @@ test "a file that can't be written is reported" with scenarios {
   })
 }
 
-fn check_comparison(arguments: Str, csv: Str) {
+fn check_comparison(arguments: Str, csv: Str, stderr: Str = "") {
   with_tool(() => {
-    expect run_command(arguments) == CommandResult { stdout: "{csv}\n" }
-    expect run_command("{arguments} -o plate.csv") == CommandResult {}
+    expect run_command(arguments) == CommandResult { stdout: "{csv}\n", stderr }
+    expect run_command("{arguments} -o plate.csv") == CommandResult { stderr }
     expect read_file("plate.csv") == "{csv}\n"
   })
 }
@@ -503,4 +503,76 @@ test "a box that's refused alone is refused wherever it stands" with scenarios {
       check_refusal(boxes.join(" "), message)
     }
   })
+}
+
+fn few_points_warning(points: Str) -> Text {
+  "tissot: warning: the ranking rests on only {points}, so try a finer --spacing\n"
+}
+
+test "compare warns that Europe is two points at the default spacing" with scenarios {
+  check_comparison(
+    "compare -r 35,-10,70,40",
+    """
+      projection,score,mean_angle,max_angle,min_area,max_area,measured,hidden,skipped
+      mercator,0.000,0.00,0.00,4.000,4.000,2,0,0
+      stereographic,0.000,0.00,0.00,1.149,1.149,2,0,0
+      azimuthal-equidistant,2.306,2.64,2.64,1.047,1.047,2,0,0
+      azimuthal-equal-area,3.467,3.97,3.97,1.000,1.000,2,0,0
+      gnomonic,7.192,8.23,8.23,1.540,1.540,2,0,0
+      orthographic,7.192,8.23,8.23,0.866,0.866,2,0,0
+      winkel-tripel,12.165,13.83,15.30,1.239,1.241,2,0,0
+      sinusoidal,15.898,12.77,25.55,1.000,1.000,2,0,0
+      mollweide,19.296,21.57,25.68,1.000,1.000,2,0,0
+      hammer,19.539,21.61,26.79,1.000,1.000,2,0,0
+      equal-earth,26.933,30.48,31.40,1.000,1.000,2,0,0
+      equirectangular,34.657,38.94,38.94,2.000,2.000,2,0,0
+      cylindrical-equal-area,69.315,73.74,73.74,1.000,1.000,2,0,0
+      """,
+    few_points_warning("2 grid points"),
+  )
+}
+
+test "compare warns of 29 points, counting once those that boxes share" with scenarios {
+  check_comparison(
+    "compare -r 40,0,46,8 -r 44,4,48,12 -c 44,6 -s 2",
+    """
+      projection,score,mean_angle,max_angle,min_area,max_area,measured,hidden,skipped
+      azimuthal-equidistant,0.049,0.04,0.10,1.000,1.002,29,0,0
+      azimuthal-equal-area,0.065,0.06,0.16,1.000,1.000,29,0,0
+      stereographic,0.069,0.00,0.00,1.000,1.005,29,0,0
+      hammer,0.079,0.07,0.22,1.000,1.000,29,0,0
+      equirectangular,0.090,0.06,0.15,1.000,1.003,29,0,0
+      mercator,0.100,0.00,0.00,1.000,1.005,29,0,0
+      sinusoidal,0.104,0.08,0.31,1.000,1.000,29,0,0
+      orthographic,0.147,0.13,0.31,0.995,1.000,29,0,0
+      cylindrical-equal-area,0.148,0.13,0.30,1.000,1.000,29,0,0
+      gnomonic,0.246,0.13,0.31,1.000,1.017,29,0,0
+      winkel-tripel,9.996,11.44,11.48,0.818,0.820,29,0,0
+      mollweide,10.459,11.96,12.01,1.000,1.000,29,0,0
+      equal-earth,14.845,16.95,17.01,1.000,1.000,29,0,0
+      """,
+    few_points_warning("29 grid points"),
+  )
+}
+
+test "compare doesn't warn of 30 points" with scenarios {
+  check_comparison(
+    "compare -r -22,174,-14,-176 -c -18,179 -s 2",
+    """
+      projection,score,mean_angle,max_angle,min_area,max_area,measured,hidden,skipped
+      azimuthal-equidistant,0.062,0.05,0.11,1.000,1.002,30,0,0
+      azimuthal-equal-area,0.083,0.08,0.17,1.000,1.000,30,0,0
+      stereographic,0.086,0.00,0.00,1.000,1.006,30,0,0
+      equirectangular,0.094,0.07,0.14,1.000,1.003,30,0,0
+      hammer,0.102,0.09,0.23,1.000,1.000,30,0,0
+      mercator,0.102,0.00,0.00,1.000,1.005,30,0,0
+      sinusoidal,0.140,0.12,0.33,1.000,1.000,30,0,0
+      cylindrical-equal-area,0.159,0.14,0.29,1.000,1.000,30,0,0
+      orthographic,0.186,0.16,0.34,0.994,1.000,30,0,0
+      gnomonic,0.306,0.16,0.34,1.000,1.018,30,0,0
+      winkel-tripel,9.993,11.43,11.48,0.818,0.820,30,0,0
+      mollweide,10.455,11.96,12.01,1.000,1.000,30,0,0
+      equal-earth,14.839,16.94,17.01,1.000,1.000,30,0,0
+      """,
+  )
 }
