@@ -576,3 +576,54 @@ test "compare doesn't warn of 30 points" with scenarios {
       """,
   )
 }
+
+// A box's edges, in steps of 15° of latitude and 30° of longitude.
+data Sketch { latitudes: (Step, Step), west: Step, east: Step }
+type Step = Int where -6 <= it <= 6
+type Sketches = List<Sketch> where it.size <= 3
+
+fn Sketch.option(self) -> Text {
+  (one, other) = @latitudes
+  "-r {15 * min(one, other)},{30 * @west},{15 * max(one, other)},{30 * @east}"
+}
+
+type CoarseSpacing = Int where 15 <= it <= 200
+
+test "any comparison warns exactly when its lines count fewer than 30 points" (
+  sketches: Sketches,
+  spacing: CoarseSpacing,
+  center: Point,
+) with scenarios {
+  boxes = sketches.map(sketch => sketch.option()).join(" ")
+  with_tool(() => {
+    for degrees in [30, spacing] {
+      run = run_command("compare {boxes} -s {degrees} -c {center.latitude},{center.longitude}")
+      if run.exit_code == 2 {
+        expect run.stderr.contains("has no grid point") and not run.stderr.contains("warning")
+        continue
+      }
+
+      expect run.exit_code == 0
+      counts = run.stdout.lines()[1].split(',').list()[6..]
+      points = counts.sum(count => count.to_int() else panic("a count is a number"))
+      expect run.stderr
+        == if points < 30 { few_points_warning(points.with_noun("grid point")) } else { "" }
+    }
+  })
+}
+
+test "a report never warns, and nor does a comparison that's refused or can't be saved"
+    with scenarios {
+  with_tool(() => {
+    expect run_command("mercator -r 0,150,30,-150 -o map.svg") == CommandResult {}
+    expect run_command("compare -r 0,150,30,-150 -o no/plate.csv") == CommandResult {
+      exit_code: 1,
+      stderr: "tissot: \"no/plate.csv\": no such file or folder\n",
+    }
+
+    check_refusal(
+      "-r 0,150,30,-150 -r 1,1,2,2",
+      "--region box 2 of 2 (1,1,2,2) has no grid point at this spacing",
+    )
+  })
+}
