@@ -30,6 +30,8 @@
     With one `--region` or none, a report or a comparison is as it was before there could be several.
 12. A region has up to 12 boxes. A thirteenth is refused before anything is written, and so is any
     box that would be refused alone, wherever it stands.
+13. A warning never changes the CSV or the exit code, even if it can't be written. Only a comparison
+    that was printed or saved has any.
 
 ## Other rules
 - The earth is a sphere, and a scale of 1 is the scale of the globe that the map is made from.
@@ -61,6 +63,7 @@
 - Ellipses show their row numbers unless they're too small to, and each has its position as a tooltip.
 - Meridians and parallels are drawn at the least multiple of the spacing that's 10° or more, or in
   an enlarged picture 10° divided by the enlargement. They fill the picture, and not just the region.
+- The warning of too few points advises a finer spacing even at 0.25°, where there's none.
 - A save that's interrupted, as by Ctrl-C, may leave its hidden partial file beside the output,
   until the next save to that name.
 - A scale below 0.01, or of 1,000 or more, is written with an exponent, as in 1.800e8.

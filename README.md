@@ -53,6 +53,18 @@ A point weighs the cosine of its latitude on the earth, so a pole weighs nothing
 `score` and `mean_angle` are empty, and with no measured point all five figures are. Lines with a
 score come first. Then the order is by fewest hidden, lowest score as printed, and name.
 
+### Warnings
+A ranking can be bad advice though its figures are right. `compare` then writes a line to standard
+error, after the CSV. The CSV is the same, and the exit code is 0. A report never warns, and nor does
+a run that's refused or can't save.
+
+**Too few points.** With fewer than 30 grid points, with or without `--region`, give a finer
+`--spacing`. Hidden and skipped points count, and a point that boxes share counts once. At the default
+spacing Europe is two points, and Mercator comes first with a perfect 0.000. At `-s 1` it's tenth.
+
+    $ tmp/main compare -r 35,-10,70,40 -o europe.csv
+    tissot: warning: the ranking rests on only 2 grid points, so try a finer --spacing
+
 ## Regions
 A box runs east from WEST, so 170 to -170 crosses 180°, -180 to 180 goes all round, and 10 to 10
 is one meridian. A pole is inside if the box reaches its latitude, whatever the longitudes. The

@@ -8,9 +8,10 @@ import ./compare
 import ./grid { Degrees, Grid, Latitude, Longitude, Point, Spacing, vast_spacing }
 import ./projections { Projection }
 import ./box { Box }
-import ./region { Region }
+import ./region { Region, whole_earth }
 import ./report
 import ./study { Study }
+import ./warnings { warnings }
 
 // Draws Tissot's ellipses on a map as SVG, beside a table of the distortion at each grid point.
 // PROJECTION is one of equirectangular, mercator, cylindrical-equal-area, sinusoidal, mollweide,
@@ -38,6 +39,9 @@ import ./study { Study }
 // In score and mean_angle, a point weighs the cosine of its latitude. A figure that has no weight
 // or no point is empty. Lines with a score come first. Then the order is by fewest hidden, lowest
 // score as printed, and name.
+//
+// `compare` warns on standard error if it has fewer than 30 grid points, which are too few to rank
+// by. Give a finer --spacing. A warning changes neither the CSV nor the exit code.
 //
 data Options {
   subject: Subject,
@@ -185,6 +189,13 @@ fn main() -> u8 {
     none => add(compare.csv(anchor, grid, region))
   }) catch e {
     return io.report(1, "tissot: {e}")
+  }
+
+  // These come last, since a run that can't save has no ranking to warn of.
+  if options.subject.projection is none {
+    for warning in warnings(region else whole_earth, grid) {
+      Log.line("tissot: warning: {warning}")
+    }
   }
 
   0

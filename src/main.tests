@@ -290,6 +290,7 @@ test "compare ranks the projections for a region that crosses 180°" with scenar
       mollweide,9.486,10.80,12.01,1.000,1.000,20,0,0
       equal-earth,13.428,15.27,17.01,1.000,1.000,20,0,0
       """,
+    few_points_warning("20 grid points"),
   )
 }
 
@@ -312,6 +313,7 @@ test "compare ranks the projections for a region that some maps hide" with scena
       gnomonic,,,,,,0,6,0
       orthographic,,,,,,0,6,0
       """,
+    few_points_warning("6 grid points"),
   )
 }
 
@@ -334,6 +336,7 @@ test "compare ranks the projections for a pole, which has no weight" with scenar
       stereographic,,,0.00,1.000,1.000,1,0,0
       winkel-tripel,,,,,,0,0,1
       """,
+    few_points_warning("1 grid point"),
   )
 }
 
@@ -407,6 +410,7 @@ test "compare ranks the projections for two boxes, one of them on the seam" with
       orthographic,11.981,13.43,15.23,0.766,0.819,4,6,0
       gnomonic,12.882,13.43,15.23,1.819,2.225,4,6,0
       """,
+    few_points_warning("10 grid points"),
   )
 }
 
@@ -429,6 +433,7 @@ test "compare ranks the projections for twelve boxes" with scenarios {
       orthographic,68.369,38.62,111.65,0.094,0.975,12,0,0
       gnomonic,37.164,14.57,33.92,1.080,6.067,8,4,0
       """,
+    few_points_warning("12 grid points"),
   )
 }
 

@@ -22,3 +22,17 @@ for name in old.svg new.svg; do
 done
 test "$(ls -A maps)" = old.svg
 test "$(cat maps/old.svg)" = 'an earlier report'
+
+# A warning that can't be written changes neither the CSV nor the exit code.
+"$PROGRAM" compare -r 0,150,30,-150 > warned.csv 2> error
+grep -q '^tissot: warning: ' error
+"$PROGRAM" compare -r 0,150,30,-150 > full.csv 2> /dev/full
+"$PROGRAM" compare -r 0,150,30,-150 -o closed.csv 2>&-
+cmp warned.csv full.csv
+cmp warned.csv closed.csv
+
+# A comparison that can't be printed has its error, and no warning.
+code=0
+"$PROGRAM" compare -r 0,150,30,-150 > /dev/full 2> error || code=$?
+test "$code" = 1
+test "$(cat error)" = 'tissot: "standard output": the disk is full'
