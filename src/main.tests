@@ -410,7 +410,7 @@ test "compare ranks the projections for two boxes, one of them on the seam" with
       orthographic,11.981,13.43,15.23,0.766,0.819,4,6,0
       gnomonic,12.882,13.43,15.23,1.819,2.225,4,6,0
       """,
-    few_points_warning("10 grid points"),
+    few_points_warning("10 grid points") + split_warning,
   )
 }
 
@@ -631,4 +631,30 @@ test "a report never warns, and nor does a comparison that's refused or can't be
       "--region box 2 of 2 (1,1,2,2) has no grid point at this spacing",
     )
   })
+}
+
+const split_warning =
+  "tissot: warning: the world maps cut the region in two at 180°, so give its middle as --center\n"
+
+test "compare warns that the world maps cut Fiji in two" with scenarios {
+  check_comparison(
+    "compare -r -21,176,-12,-178 -s 1",
+    """
+      projection,score,mean_angle,max_angle,min_area,max_area,measured,hidden,skipped
+      mercator,1.490,0.00,0.00,1.045,1.147,60,0,10
+      equirectangular,2.403,2.47,3.94,1.022,1.071,60,0,10
+      cylindrical-equal-area,4.569,4.95,7.87,1.000,1.000,60,0,10
+      stereographic,6.716,0.00,0.00,6.375,9.716,70,0,0
+      equal-earth,22.207,25.13,29.00,1.000,1.000,60,0,10
+      mollweide,26.443,29.63,36.52,1.000,1.000,60,0,10
+      winkel-tripel,27.541,31.11,34.28,1.036,1.047,60,0,10
+      azimuthal-equidistant,33.249,37.27,40.93,1.820,2.075,70,0,0
+      sinusoidal,43.059,47.22,58.48,1.000,1.000,60,0,10
+      hammer,46.278,51.07,57.40,1.000,1.000,60,0,10
+      azimuthal-equal-area,51.510,56.44,61.89,1.000,1.000,70,0,0
+      gnomonic,,,,,,0,70,0
+      orthographic,,,,,,0,70,0
+      """,
+    split_warning,
+  )
 }
