@@ -592,27 +592,73 @@ fn Sketch.option(self) -> Text {
   "-r {15 * min(one, other)},{30 * @west},{15 * max(one, other)},{30 * @east}"
 }
 
+// Walks east through the box, and looks for a place where it leaves the map at one edge and carries
+// on from the other.
+fn Sketch.is_cut_in_two(self) -> Bool {
+  var at = Int(@west), has_begun = false
+  while at != @east {
+    if at == 6 {
+      at = -6
+      if has_begun and at != @east { return true }
+    } else {
+      at += 1
+      has_begun = true
+    }
+  }
+
+  false
+}
+
 type CoarseSpacing = Int where 15 <= it <= 200
 
-test "any comparison warns exactly when its lines count fewer than 30 points" (
+test "any comparison warns exactly when it has under 30 points, or a box is cut in two" (
   sketches: Sketches,
   spacing: CoarseSpacing,
   center: Point,
 ) with scenarios {
   boxes = sketches.map(sketch => sketch.option()).join(" ")
+  is_cut = sketches.any(sketch => sketch.is_cut_in_two())
   with_tool(() => {
-    for degrees in [30, spacing] {
-      run = run_command("compare {boxes} -s {degrees} -c {center.latitude},{center.longitude}")
+    for (options, may_be_cut) in [
+      ("-s 30", true),
+      ("-s {spacing}", true),
+      ("-s {spacing} -c {center.latitude},{center.longitude}", false),
+      ("-s 30 -p 90,0", false),
+    ] {
+      run = run_command("compare {boxes} {options}")
       if run.exit_code == 2 {
         expect run.stderr.contains("has no grid point") and not run.stderr.contains("warning")
         continue
       }
 
-      expect run.exit_code == 0
       counts = run.stdout.lines()[1].split(',').list()[6..]
       points = counts.sum(count => count.to_int() else panic("a count is a number"))
-      expect run.stderr
-        == if points < 30 { few_points_warning(points.with_noun("grid point")) } else { "" }
+      var expected = ""
+      if points < 30 {
+        expected.add(few_points_warning(points.with_noun("grid point")))
+      }
+
+      if is_cut and may_be_cut { expected.add(split_warning) }
+      expect run.exit_code == 0 and run.stderr == expected
+    }
+  })
+}
+
+test "a box that only reaches 180° isn't cut in two, but a millionth more is" with scenarios {
+  with_tool(() => {
+    for (west, east) in [
+      (170, 180),
+      (170, -180),
+      (180, -170),
+      (-180, -170),
+      (180, -180),
+      (-180, 180),
+    ] {
+      expect not run_command("compare -r 0,{west},0,{east}").stderr.contains("--center")
+    }
+
+    for (west, east) in [("170", "-179.999999"), ("179.999999", "-170"), ("0.000001", "0")] {
+      expect run_command("compare -r 0,{west},0,{east}").stderr.ends_with(split_warning)
     }
   })
 }
