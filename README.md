@@ -56,7 +56,7 @@ score come first. Then the order is by fewest hidden, lowest score as printed, a
 ### Warnings
 A ranking can be bad advice though its figures are right. `compare` then writes a line to standard
 error, after the CSV. The CSV is the same, and the exit code is 0. A report never warns, and nor does
-a run that's refused or can't save.
+a run that's refused or can't save. If both warnings apply, they come in this order.
 
 **Too few points.** With fewer than 30 grid points, with or without `--region`, give a finer
 `--spacing`. Hidden and skipped points count, and a point that boxes share counts once. At the default
@@ -64,6 +64,16 @@ spacing Europe is two points, and Mercator comes first with a perfect 0.000. At 
 
     $ tmp/main compare -r 35,-10,70,40 -o europe.csv
     tissot: warning: the ranking rests on only 2 grid points, so try a finer --spacing
+
+**A region that's cut in two.** If a box runs across 180°, and neither `--center` nor `--pole` is
+given, the world maps have part of it at each edge. A box runs across when WEST is greater than EAST,
+and neither is 180 or -180. For Fiji, add `--center -17,179`.
+
+    $ tmp/main compare -r -21,176,-12,-178 -s 1 -o fiji.csv
+    tissot: warning: the world maps cut the region in two at 180°, so give its middle as --center
+
+No other split is noticed, such as a box on each side of 180°, or a seam that `--center` or `--pole`
+puts through the region. The score never counts a split, whether it's noticed or not.
 
 ## Regions
 A box runs east from WEST, so 170 to -170 crosses 180°, -180 to 180 goes all round, and 10 to 10

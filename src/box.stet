@@ -26,6 +26,19 @@ pub fn Box.contains(self, point: Point) -> Bool {
     or (point.longitude.abs() == 180 and @spans(-point.longitude))
 }
 
+// Going east from its western edge, you leave that edge, and then meet 180° before its eastern one.
+pub spec fn Box.is_cut_at_180(self) -> Bool {
+  full_turn = 360_000_000
+  to_180 = (180_000_000 - @west.units).floor_mod(full_turn)
+  0 < to_180 < (@east.units - @west.units).floor_mod(full_turn)
+}
+
+pub fn Box.runs_across_180(self) -> Bool {
+  claim result == @is_cut_at_180()
+
+  @west > @east and @west.abs() != 180 and @east.abs() != 180
+}
+
 fn Box.spans(self, longitude: Longitude) -> Bool {
   if @west <= @east {
     @west <= longitude <= @east

@@ -40,8 +40,10 @@ import ./warnings { warnings }
 // or no point is empty. Lines with a score come first. Then the order is by fewest hidden, lowest
 // score as printed, and name.
 //
-// `compare` warns on standard error if it has fewer than 30 grid points, which are too few to rank
-// by. Give a finer --spacing. A warning changes neither the CSV nor the exit code.
+// `compare` has two warnings, which go to standard error and don't change the CSV or the exit code.
+// - With fewer than 30 grid points, it has too few to rank by. Give a finer --spacing.
+// - If a box runs across 180° and there's no --center or --pole, the world maps cut the region in
+// two. Give its middle as --center. No other split is noticed, and the score never counts one.
 //
 data Options {
   subject: Subject,
@@ -193,7 +195,8 @@ fn main() -> u8 {
 
   // These come last, since a run that can't save has no ranking to warn of.
   if options.subject.projection is none {
-    for warning in warnings(region else whole_earth, grid) {
+    is_anchored = options.center is not none or options.pole is not none
+    for warning in warnings(region else whole_earth, grid, is_anchored) {
       Log.line("tissot: warning: {warning}")
     }
   }

@@ -5,7 +5,7 @@ import ./region { Region }
 
 const enough_points = 30
 
-pub type Warning = few_points(Int)
+pub type Warning = few_points(Int) | cut_in_two
 
 pub Warning is Shown {
   fn text(self) -> LogLine {
@@ -14,18 +14,24 @@ pub Warning is Shown {
         points = system.unquoted_line(count.with_noun("grid point"))
         "the ranking rests on only {points}, so try a finer --spacing"
       }
+      :cut_in_two => "the world maps cut the region in two at 180°, so give its middle as --center"
     }
   }
 }
 
-pub fn warnings(region: Region, grid: Grid) -> List<Warning> {
+// `is_anchored` says whether the user gave a center or a pole, and so chose where the seam is.
+pub fn warnings(region: Region, grid: Grid, is_anchored: Bool) -> List<Warning> {
   claim every count: Int {
     result.has(:few_points(count))
       == (count == region.points_among(grid, grid.size()) and count < 30)
   }
 
+  claim result.has(:cut_in_two)
+    == (not is_anchored and any box in region.boxes { box.is_cut_at_180() })
+
   var found = List<Warning>()
   count = region.count_points(grid)
   if count < enough_points { found.push(:few_points(count)) }
+  if not is_anchored and region.boxes.any(box => box.runs_across_180()) { found.push(:cut_in_two) }
   found
 }
