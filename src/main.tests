@@ -704,3 +704,40 @@ test "compare warns that the world maps cut Fiji in two" with scenarios {
     split_warning,
   )
 }
+
+test "a second center is refused" with scenarios {
+  with_tool(() => check_refusal("--center 10,10 --center 20,20", "--center was given twice"))
+}
+
+test "a second output is refused, and neither file is written" with scenarios {
+  with_tool(() => {
+    expect run_command("hammer -o old.svg -s 10 --out new.svg")
+      == CommandResult { exit_code: 2, stderr: "tissot: --out was given twice (see --help)\n" }
+    expect read_file("old.svg") == "an earlier report" and read_file("new.svg") is none
+  })
+}
+
+test "a repeated option is refused in either spelling, even with the same value" with scenarios {
+  (short, long, value) = each(
+    ("-p", "--pole", "90,0"),
+    ("-c", "--center", "10,10"),
+    ("-s", "--spacing", "30"),
+    ("-o", "--out", "old.svg"),
+  )
+
+  spellings: List<Text> = ["{short} {value}", "{short}{value}", "{long} {value}", "{long}={value}"]
+  with_tool(() => {
+    for first in spellings {
+      for second in spellings {
+        for arguments in ["hammer {first} {second}", "{first} compare -r 0,150,30,-150 {second}"] {
+          expect run_command(arguments) == CommandResult {
+            exit_code: 2,
+            stderr: "tissot: {long} was given twice (see --help)\n",
+          }
+        }
+      }
+    }
+
+    expect read_file("old.svg") == "an earlier report"
+  })
+}
