@@ -19,6 +19,9 @@ for one region.
 | `-s`, `--spacing DEGREES` | The distance between grid points, 30 by default. The finest is 0.25, for every projection, pole and region. |
 | `-o`, `--out FILE` | Saves the SVG or the CSV, all or nothing, instead of printing it. |
 
+Only `--region` may be repeated. A second `--pole`, `--center`, `--spacing` or `--out` is refused, in
+either spelling and even with the same value. The message names the option, and nothing is written.
+
 Angles may have up to six decimal places. It exits with 2 for a bad command line, and with 1 if the
 file can't be written. Any spacing runs in a few megabytes of memory, but the output grows quickly:
 a 1° grid makes 41 MB in about a second, and the finest grid 670 MB in about 20 seconds. `compare` takes

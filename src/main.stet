@@ -27,6 +27,8 @@ import ./warnings { warnings }
 // region has one picture, which is enlarged, up to 100 times, until the ellipses span two thirds of
 // it, and is then cut off at a frame.
 //
+// A second --pole, --center, --spacing or --out is refused, even with the same value.
+//
 // With `compare` in place of PROJECTION, it writes CSV with a line for every projection, which
 // covers the whole region, whatever the order of its boxes.
 // - score is 100 times the standard deviation of the natural logarithms of each point's largest and
@@ -176,7 +178,7 @@ fn is_vast(text: Str) -> Bool {
 }
 
 fn main() -> u8 {
-  options = cli.read<Options>("tissot") catch e { return cli.report(e) }
+  options = cli.read<Options>("tissot", reject_repeats: true) catch e { return cli.report(e) }
   grid = Grid { spacing: options.spacing.degrees }
   boxes = options.region.map(given => given.box)
   if region_fault(boxes, grid) is some(fault) { return cli.report(cli.invalid("tissot", fault)) }

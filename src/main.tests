@@ -70,6 +70,15 @@ test "the help explains the center, the region and each column of a comparison" 
   })
 }
 
+test "the help explains the warnings, and that a repeated option is refused" with scenarios {
+  with_tool(() => {
+    help = run_command("--help").stdout
+    for words in ["warnings", "fewer than 30 grid points", "across 180°", "--out is refused"] {
+      expect help.contains(words)
+    }
+  })
+}
+
 test "every projection is known by its name, and a wrong name gets the list" with scenarios {
   words = Projection.all.map(projection => projection.word()).join(", ")
   for projection in Projection.all {
