@@ -750,3 +750,17 @@ test "a repeated option is refused in either spelling, even with the same value"
     expect read_file("old.svg") == "an earlier report"
   })
 }
+
+test "beside an oblique Mollweide map's pole, a parallel's scale is right" with scenarios {
+  // The true scales are 0.1025034, 0.0354458 and 0.0274766.
+  (pole, scale) =
+    each(("29.985,0.01", "0.103"), ("29.999412,0.000388", "0.035"), ("29.998906,0.000722", "0.027"))
+
+  with_tool(() => {
+    expect run_command("mollweide -p {pole} -o oblique.svg") == CommandResult {}
+    svg = read_file("oblique.svg") else panic("the map was saved")
+    row = svg.lines().first_where(line => line.contains(">18</tspan>")) else panic("it has 60 rows")
+    cells = row.split_text("</tspan>").map(cell => copy (cell.cut_last('>').1 else ""))
+    expect cells[..3] == ["18", "30°N", "0°"] and cells[4] == scale
+  })
+}

@@ -261,3 +261,7 @@ if __name__ == "__main__":
         check_beside_cuts(name, (45, -135), (-45, 45), 45)
         check_beside_cuts(name, (-60, 180), (60, 0), 60)
         check_beside_cuts(name, (0, 0), (0, 180), 90)
+
+    # At 30°N 0°, the earth's parallel runs along the short axis of a very thin ellipse.
+    for pole in ["29.985,0.01", "29.999412,0.000388", "29.998906,0.000722"]:
+        check("mollweide", pole, 30, near=1)
