@@ -1,23 +1,83 @@
 import math { pi }
+import vectors { vec2 }
 
-// The scales along the map's own parallel and meridian, from the formulas in Snyder's manual.
-fn textbook_scales(projection: Projection, place: Place) -> (F64, F64)? {
+// The derivatives of the textbooks' formulas, in closed form. An azimuthal map's are turned so that
+// its meridian is upright, which changes no scale.
+fn textbook(projection: Projection, place: Place) -> Jacobian {
   latitude = space.direction_from_degrees(place.latitude)
   cos = latitude.x
   sin = latitude.y
+  longitude = place.longitude.to_radians()
   from_center = (90.0 - place.latitude).to_radians()
   half_cos = space.direction_from_degrees((90.0 + place.latitude) / 2.0).y
   match projection {
-    :equirectangular => (1.0 / cos, 1.0)
-    :mercator => (1.0 / cos, 1.0 / cos)
-    :cylindrical_equal_area => (1.0 / cos, cos)
-    :sinusoidal => (1.0, 1.0.hypot(place.longitude.to_radians() * sin))
-    :azimuthal_equidistant => (if from_center == 0.0 { 1.0 } else { from_center / cos }, 1.0)
-    :azimuthal_equal_area => (1.0 / half_cos, half_cos)
-    :stereographic => (1.0 / half_cos.powi(2), 1.0 / half_cos.powi(2))
-    :orthographic => (1.0, sin)
-    :gnomonic => (1.0 / sin, 1.0 / (sin * sin))
-    :mollweide | :equal_earth | :hammer | :winkel_tripel => none
+    :equirectangular => upright(1.0 / cos, 1.0)
+    :mercator => upright(1.0 / cos, 1.0 / cos)
+    :cylindrical_equal_area => upright(1.0 / cos, cos)
+    :sinusoidal => Jacobian { east: vec2(1.0, 0.0), north: vec2(-longitude * sin, 1.0) }
+    :azimuthal_equidistant => upright(if from_center == 0.0 { 1.0 } else { from_center / cos }, 1.0)
+    :azimuthal_equal_area => upright(1.0 / half_cos, half_cos)
+    :stereographic => upright(1.0 / half_cos.powi(2), 1.0 / half_cos.powi(2))
+    :orthographic => upright(1.0, sin)
+    :gnomonic => upright(1.0 / sin, 1.0 / (sin * sin))
+    :mollweide => textbook_mollweide(place)
+    :equal_earth => textbook_equal_earth(longitude, cos, sin)
+    :hammer => {
+      z = cos * (longitude / 2.0).cos()
+      stretch = (2.0 / (1.0 + z)).sqrt()
+      stretched_view(longitude, cos, sin, stretch, -stretch / (2.0 * (1.0 + z)))
+    }
+    :winkel_tripel => {
+      arc = (cos * (longitude / 2.0).cos()).acos()
+      growth = (arc * arc.cos() - arc.sin()) / arc.sin().powi(3)
+      aitoff = stretched_view(longitude, cos, sin, arc / arc.sin(), growth)
+      Jacobian {
+        east: (aitoff.east + vec2(2.0 / pi / cos, 0.0)) / 2.0,
+        north: (aitoff.north + vec2(0.0, 1.0)) / 2.0,
+      }
+    }
+  }
+}
+
+fn upright(parallel: F64, meridian: F64) -> Jacobian {
+  Jacobian { east: vec2(parallel, 0.0), north: vec2(0.0, meridian) }
+}
+
+// The textbook's angle is read back from the parallel's half-width, which test/model.py checks.
+fn textbook_mollweide(place: Place) -> Jacobian {
+  cos = space.direction_from_degrees(place.latitude).x
+  on_oval = Projection.mollweide.project(Place { ..place, longitude: 90.0 }) / 2.0.sqrt()
+  rate = pi * cos / (4.0 * on_oval.x * on_oval.x)
+  Jacobian {
+    east: vec2(8.0.sqrt() / pi * on_oval.x / cos, 0.0),
+    north: vec2(-place.longitude / 90.0 * on_oval.y, on_oval.x) * (2.0.sqrt() * rate),
+  }
+}
+
+fn textbook_equal_earth(longitude: F64, cos: F64, sin: F64) -> Jacobian {
+  angle = (0.75.sqrt() * sin).asin()
+  rate = 0.75.sqrt() * cos / angle.cos()
+  var rise = 1.340264, bend = 0.0
+  for (power, coefficient) in [(3, -0.081106), (7, 0.000893), (9, 0.003796)] {
+    rise += coefficient * F64(power) * angle.powi(power - 1)
+    bend += coefficient * F64(power * (power - 1)) * angle.powi(power - 2)
+  }
+
+  width = angle.cos() / (0.75.sqrt() * rise)
+  Jacobian {
+    east: vec2(width / cos, 0.0),
+    north: vec2(-longitude * width * (angle.tan() + bend / rise), rise) * rate,
+  }
+}
+
+// Hammer's and Aitoff's maps multiply a view of the globe by `stretch`, which depends on how far a
+// place is toward the viewer. `growth` is its derivative by that.
+fn stretched_view(longitude: F64, cos: F64, sin: F64, stretch: F64, growth: F64) -> Jacobian {
+  half = space.direction(longitude / 2.0)
+  outward = vec2(2.0 * cos * half.y, sin) * growth
+  Jacobian {
+    east: vec2(half.x, 0.0) * stretch - outward * (half.y / 2.0),
+    north: vec2(-2.0 * sin * half.y, cos) * stretch - outward * (sin * half.x),
   }
 }
 
@@ -36,9 +96,17 @@ fn check(projection: Projection, place: Place, clearance: F64) {
 
   allowed = if clearance < 1.0 { 2e-5 } else { 1e-8 }
   if is_equal_area(projection) { expect found.area_scale().is_near(1.0, allowed) }
-  if textbook_scales(projection, place) is some((parallel, meridian)) {
-    expect (found.east.length() / parallel).is_near(1.0, allowed)
-    expect (found.north.length() / meridian).is_near(1.0, allowed)
+  expected = textbook(projection, place)
+  expect (found.east.length() / expected.east.length()).is_near(1.0, allowed)
+  expect (found.north.length() / expected.north.length()).is_near(1.0, allowed)
+
+  // In an oblique aspect, the earth's meridian and parallel may run any way. Steps that are spread
+  // evenly on the map crowd around the ellipse's short axis on the earth, where an error shows
+  // most.
+  for turn in 0..16 {
+    on_map = space.direction(F64(turn) * pi / 16.0)
+    step = vec2(on_map.cross(expected.north), expected.east.cross(on_map)) / expected.area_scale()
+    expect found.apply(step).length().is_near(1.0, max(allowed, 1e-7))
   }
 }
 
@@ -55,6 +123,27 @@ test "the scales stay right all the way up to the seam and the edges" {
           check(projection, Place { latitude, longitude }, min(from_edge, from_seam))
         }
       }
+    }
+  }
+}
+
+type Thousandths = Int where 0 <= it <= 1000
+
+test "at any place beside a cut, every map's scale is right in every direction" (
+  nearness: Thousandths,
+  way_along: Thousandths,
+) {
+  // From 1° down to 1e-7°, with as many in each power of ten.
+  clearance = 10.0.pow(F64(nearness) * -0.007)
+  share = F64(way_along) / 500.0 - 1.0
+  for projection in Projection.all {
+    for latitude in [projection.lowest + clearance, 90.0 - clearance] {
+      check(projection, Place { latitude, longitude: share * (180.0 - clearance) }, clearance)
+    }
+
+    if projection.family is :world {
+      latitude = share * (90.0 - clearance)
+      check(projection, Place { latitude, longitude: 180.0 - clearance }, clearance)
     }
   }
 }
