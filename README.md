@@ -180,11 +180,11 @@ What the tests check:
 - A region's picture is enlarged as far as it should be, and has its frame, a true key and the right
   gap between its lines (test/closeup.py). Enlarged up to 100 times, the lines and the border still
   keep within a quarter of a pixel of their course.
-- 117 reports without `--center` or `--region` are the same, byte for byte, as before there were such
+- 116 reports without `--center` or `--region` are the same, byte for byte, as before there were such
   options. 78 more, and 6 comparisons, with one `--region` or none, are the same as before there could
   be several (test/unchanged.sh).
 - Up to the cuts, equal-area maps keep an area scale of 1, conformal maps have no angular error, and
-  the scales match the textbook's formulas for the nine projections that have simple ones.
+  every projection's scale in every direction matches the derivatives of the textbook's formulas.
 - An ellipse has the color that the key gives for its row's angular error (test/colors.py).
 - Going by Helvetica's widths, no text in the heading, the key or the tables is off the page or
   covered, and each cell is under its own header (test/layout.py). Ellipses may overlap each other.

@@ -9,6 +9,13 @@ const widest_step = 0.02
 // A step covers at most this share of the way to the nearest cut.
 const step_share = 0.125
 
+// Beside Mollweide's poles, its outline curves ever more sharply, and a step north goes almost the
+// same way on the map as a step east. The scale in a direction between them is what's left when the
+// two cancel, which multiplies their errors by thousands. So within this many degrees of a pole, a
+// step north covers a far smaller share.
+const mollweide_cap = 0.25
+const mollweide_share = 0.0078125
+
 // In degrees. Nearer a cut than this, the rounding in the place itself would show in the scale.
 const least_clearance = 1e-7
 
@@ -37,8 +44,9 @@ pub fn jacobian(projection: Projection, place: Place) -> Jacobian? {
     :azimuthal => (place.latitude - projection.lowest, 180.0)
   }
 
-  latitude_step = try step_within(to_edge)
-  longitude_step = try step_within(to_seam)
+  is_in_cap = projection is :mollweide and to_edge < mollweide_cap
+  latitude_step = try step_within(to_edge, if is_in_cap { mollweide_share } else { step_share })
+  longitude_step = try step_within(to_seam, step_share)
   north = slope(projection, place, :latitude, latitude_step)
   east = if place.latitude == 90.0 {
     // An azimuthal map's center has no parallel, so east is down the meridian a quarter turn on.
@@ -56,9 +64,9 @@ pub fn jacobian(projection: Projection, place: Place) -> Jacobian? {
   none
 }
 
-fn step_within(clearance: F64) -> F64? {
+fn step_within(clearance: F64, share: F64) -> F64? {
   if clearance < least_clearance { return none }
-  min(widest_step, clearance * step_share)
+  min(widest_step, clearance * share)
 }
 
 type Axis = latitude | longitude

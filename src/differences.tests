@@ -148,6 +148,11 @@ test "at any place beside a cut, every map's scale is right in every direction" 
   }
 }
 
+test "Mollweide's scales are right on both sides of where its step changes" {
+  from_edge = each(0.216, 0.249999, 0.25)
+  check(:mollweide, Place { latitude: from_edge - 90.0, longitude: from_edge - 180.0 }, from_edge)
+}
+
 // Rounding is at its worst in the first places that aren't given up, and differs at each of them.
 test "the nearest places to an edge that are measured at all have the right scales" {
   projection = each(Projection.all)

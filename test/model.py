@@ -265,3 +265,4 @@ if __name__ == "__main__":
     # At 30°N 0°, the earth's parallel runs along the short axis of a very thin ellipse.
     for pole in ["29.985,0.01", "29.999412,0.000388", "29.998906,0.000722"]:
         check("mollweide", pole, 30, near=1)
+    check("mollweide", "30.0004,0.0003", 30, near=1)

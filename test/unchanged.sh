@@ -14,12 +14,20 @@ check() {
   test "$found" = "$expected"
 }
 
+check_without() (
+  for name in $1; do names=$(printf '%s\n' $names | grep -vx "$name"); done
+  shift
+  check "$@"
+)
+
 check '3095836530 1302041'
 check '3946023903 472435' --spacing 180
 check '533583326 11185541' --pole 45,10 --spacing 7
 check '2959676951 1720153' --pole -33.9,151.2 --spacing 28
 check '2975048721 890964' --pole 0.000001,-179.9999 --spacing 45
-check '2028859816 1406717' --pole 30.0004,0.0003
+
+# Mollweide's figures this near its pole have been corrected since. model.py checks them.
+check_without mollweide '1304992646 1291493' --pole 30.0004,0.0003
 
 # These put grid points a hair from halfway between two of the turns that the aspect takes off.
 check '1006037688 9823006' --pole -28.263216,60.000001 --spacing 7.5
