@@ -764,3 +764,16 @@ test "beside an oblique Mollweide map's pole, a parallel's scale is right" with 
     expect cells[..3] == ["18", "30°N", "0°"] and cells[4] == scale
   })
 }
+
+test "a map that hides half of the earth has a page that can be printed" with scenarios {
+  with_tool(() => {
+    expect run_command("orthographic -s 5 -o globe.svg") == CommandResult {}
+    svg = read_file("globe.svg") else panic("the map was saved")
+    [width, height] = svg.lines()[0].split('"').filter_map(value => value.to_int())[..2] else {
+      panic("the page has a size")
+    }
+
+    expect height <= 2 * width
+    expect svg.count("<ellipse ") == 1225 and svg.count("the horizon</tspan>") == 1297
+  })
+}
