@@ -19,6 +19,9 @@ const key_height = 110
 // The key's circle can reach above the key, where a whole map has only padding.
 const gap_below_frame = 32
 
+// Under a heading with twelve boxes, the tallest map ends at 1,196.
+const max_map_bottom = 1300
+
 type Page { width: Int, height: Int, key_top: Int, measured: Layout, skipped: Layout }
 
 spec fn Page.contains(self, part: Area) -> Bool {
@@ -31,7 +34,7 @@ spec fn Page.picture(self) -> Area {
 }
 
 fn Page.new(map_bottom: Int, drawn_count: Int, skipped_count: Int) -> Page {
-  require map_bottom >= 0, drawn_count >= 0, skipped_count >= 0
+  require 0 <= map_bottom <= max_map_bottom, drawn_count >= 0, skipped_count >= 0
 
   // The picture and both tables are on the page, and none covers another.
   claim result.key_top >= map_bottom and result.contains(result.picture())
@@ -39,6 +42,9 @@ fn Page.new(map_bottom: Int, drawn_count: Int, skipped_count: Int) -> Page {
   claim result.measured.area().is_apart_from(result.picture())
   claim result.skipped.area().is_apart_from(result.picture())
   claim result.measured.area().is_apart_from(result.skipped.area())
+
+  // It has a shape that can be printed, however many rows either table has.
+  claim result.height <= 2 * result.width
 
   claim result.measured.row_count == drawn_count and result.skipped.row_count == skipped_count
 

@@ -90,6 +90,7 @@ def check(name, pole, spacing, region=None):
     report = Report(name, pole, spacing, region=region)
     boxes = dict(shapes(report.svg))
     check_nothing_is_hidden(report.svg, boxes)
+    assert int(report.svg.get("height")) <= 2 * int(report.svg.get("width"))
     figures = ["Meridian", "Parallel", "Area scale", "Angular error"]
     check_table(report, "measured", ["No.", "Latitude", "Longitude", *figures], boxes)
     check_table(report, "skipped", ["Latitude", "Longitude", "Reason"], boxes)
@@ -111,6 +112,12 @@ if __name__ == "__main__":
             for spacing in (1000, 180, 90, 60, 45, 30, 28, 20, 15, 10, 7):
                 check(name, pole, spacing)
     check("hammer", "45,10", 2)
+
+    # These skip so many points that the list can't stay under the map. The last draws none.
+    check("orthographic", "90,0", 5)
+    check("gnomonic", "-33.9,151.2", 2)
+    check("orthographic", "90,0", 2, "-90,-180,2,180")
+    check("gnomonic", "90,0", 3, "-90,-180,0,180")
 
     # These have the longest positions, figures and reasons.
     check("equirectangular", "90,0", "29.999999")
