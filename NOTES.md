@@ -28,11 +28,13 @@
     three counts add up to the region's grid points. The order of the boxes makes no difference to it.
 11. A report without `--center` or `--region` is exactly as it was before there were such options.
     With one `--region` or none, a report or a comparison is as it was before there could be several.
-    The exception is a point within 0.25° of a Mollweide map's pole, where rule 5 comes first.
+    There are two exceptions: a point within 0.25° of a Mollweide map's pole, where rule 5 comes
+    first, and where the rows go on a page that would break rule 14.
 12. A region has up to 12 boxes. A thirteenth is refused before anything is written, and so is any
     box that would be refused alone, wherever it stands.
 13. A warning never changes the CSV or the exit code, even if it can't be written. Only a comparison
     that was printed or saved has any.
+14. No page is more than twice as tall as it's wide, and no row is shrunk or dropped to make it so.
 
 ## Other rules
 - The earth is a sphere, and a scale of 1 is the scale of the globe that the map is made from.

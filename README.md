@@ -27,6 +27,10 @@ file can't be written. Any spacing runs in a few megabytes of memory, but the ou
 a 1° grid makes 41 MB in about a second, and the finest grid 670 MB in about 20 seconds. `compare` takes
 as long on that grid.
 
+No page is more than twice as tall as it's wide. The table is beside the map, and the skipped points
+are under the map in three blocks. If that would make the page too long, they spread out under both
+the map and the table instead.
+
 ## Choosing the projection for a plate
 For Europe, give its box and its middle, and compare:
 
@@ -162,6 +166,8 @@ Proved:
 - Each row gets a space of its own inside its table. Both tables fit on the page, clear of each other
   and of the room that's kept for the heading, the map and the key. That what's drawn stays in its
   space is only tested.
+- The page is never more than twice as tall as it's wide, however many rows either table has. That
+  assumes that the heading and the map take at most 1,300 pixels, which is checked on every run.
 
 Checked on every run, and tested never to fail:
 - Each computed number is turned into a decimal before it's written, so a NaN or an infinity would
@@ -180,9 +186,9 @@ What the tests check:
 - A region's picture is enlarged as far as it should be, and has its frame, a true key and the right
   gap between its lines (test/closeup.py). Enlarged up to 100 times, the lines and the border still
   keep within a quarter of a pixel of their course.
-- 116 reports without `--center` or `--region` are the same, byte for byte, as before there were such
+- 113 reports without `--center` or `--region` are the same, byte for byte, as before there were such
   options. 78 more, and 6 comparisons, with one `--region` or none, are the same as before there could
-  be several (test/unchanged.sh).
+  be several. Three whose pages were too long have the same picture and rows (test/unchanged.sh).
 - Up to the cuts, equal-area maps keep an area scale of 1, conformal maps have no angular error, and
   every projection's scale in every direction matches the derivatives of the textbook's formulas.
 - An ellipse has the color that the key gives for its row's angular error (test/colors.py).

@@ -48,12 +48,24 @@ fn Page.new(map_bottom: Int, drawn_count: Int, skipped_count: Int) -> Page {
 
   claim result.measured.row_count == drawn_count and result.skipped.row_count == skipped_count
 
-  key_top = map_bottom
-  skipped = tables.skipped_layout(skipped_count, margin, key_top + key_height)
-  measured =
-    tables.measured_layout(drawn_count, map.width + margin / 2, margin, skipped.area().bottom)
+  key_bottom = map_bottom + key_height
+  table_left = map.width + margin / 2
+  under_map = tables.skipped_layout(skipped_count, margin, key_bottom)
+  beside_both = tables.measured_layout(drawn_count, table_left, margin, under_map.area().bottom)
+  usual = Page.around(map_bottom, beside_both, under_map)
+  if usual.height <= 2 * usual.width { return usual }
+
+  // The list is too long for that, so it goes under the table too, where it has room to spread.
+  beside_map = tables.measured_layout(drawn_count, table_left, margin, key_bottom)
+  list_top = max(key_bottom, beside_map.area().bottom + margin)
+  under_both = tables.wide_skipped_layout(skipped_count, margin, list_top, beside_map.area().right)
+  Page.around(map_bottom, beside_map, under_both)
+}
+
+fn Page.around(key_top: Int, measured: Layout, skipped: Layout) -> Page {
+  width = max(measured.area().right, skipped.area().right)
   height = max(measured.area().bottom, skipped.area().bottom) + margin
-  Page { width: measured.area().right, height, key_top, measured, skipped }
+  Page { width, height, key_top, measured, skipped }
 }
 
 // Passes the SVG to `emit` a piece at a time.

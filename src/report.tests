@@ -162,3 +162,14 @@ test "a region's report has the whole report's rows for its own points, box by b
   expect rows(part, "skipped")
     == inside.flat_map(position => all_skipped.filter(row => "{row[0]} {row[1]}" == position))
 }
+
+test "the skipped points stay under the map while the page is no more than twice as tall as wide" {
+  usual = Page(1012, 0, 396)
+  expect usual.width == 1598 and usual.height == 2 * 1598
+  expect usual.skipped.area().right < usual.measured.area().left
+
+  for spread in [Page(1013, 0, 396), Page(1012, 0, 397)] {
+    expect spread.skipped.area().right > spread.measured.area().left
+    expect spread.height < usual.height
+  }
+}

@@ -9,6 +9,7 @@ const row_height = 15
 const title_height = 34
 const header_height = 20
 const gutter = 30
+const skipped_width = 300
 
 // A table grows wider only once its blocks are this many rows long.
 const least_full_block = 64
@@ -46,18 +47,47 @@ pub type Layout {
 // A long table grows both ways, so that the page keeps a shape that can be printed. It may
 // always reach down to `bottom`, since the page is that long anyway.
 pub fn measured_layout(row_count: Int, left: Int, top: Int, bottom: Int) -> Layout {
+  claim result.area().bottom <= bottom or result.block_rows <= least_full_block or result.is_squat()
+
   block_width = 508
   rows_that_fit = (bottom - top - title_height - header_height) / row_height
   rows_of_a_square = (row_count * block_width / row_height).isqrt()
   longest = max(least_full_block, max(rows_that_fit, rows_of_a_square))
   blocks = max(1, row_count.ceil_div(longest))
-  Layout { left, top, row_count, block_rows: max(1, row_count.ceil_div(blocks)), block_width }
+  block_rows = max(1, row_count.ceil_div(blocks))
+  prove block_rows <= longest
+  prove if block_rows <= rows_of_a_square {
+    block_rows * block_rows * row_height <= row_count * block_width
+  }
+
+  Layout { left, top, row_count, block_rows, block_width }
 }
 
 // Three blocks fit under the map.
 pub fn skipped_layout(row_count: Int, left: Int, top: Int) -> Layout {
-  Layout { left, top, row_count, block_rows: max(1, row_count.ceil_div(3)), block_width: 300 }
+  Layout {
+    left,
+    top,
+    row_count,
+    block_rows: max(1, row_count.ceil_div(3)),
+    block_width: skipped_width,
+  }
 }
+
+// Fills the room up to `right`, and goes past that if it would be taller than it's wide.
+pub fn wide_skipped_layout(row_count: Int, left: Int, top: Int, right: Int) -> Layout {
+  require right - left >= skipped_width + gutter
+
+  claim result.is_squat()
+
+  blocks_that_fit = (right - left) / (skipped_width + gutter)
+  rows_of_a_square = (row_count * (skipped_width + gutter) / row_height).isqrt()
+  block_rows = max(1, min(row_count.ceil_div(blocks_that_fit), rows_of_a_square))
+  Layout { left, top, row_count, block_rows, block_width: skipped_width }
+}
+
+// Whether its rows take up no more height than width.
+spec fn Layout.is_squat(self) -> Bool { @block_rows * row_height <= @area().right - @left }
 
 fn Layout.block_count(self) -> Int { @row_count.ceil_div(@block_rows) }
 

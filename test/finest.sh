@@ -4,6 +4,7 @@
 set -e
 
 counts=$("$PROGRAM" mercator --spacing 0.25 | LC_ALL=C awk '
+  NR == 1 { split($0, quoted, "\""); if (quoted[6] > 2 * quoted[4]) print "The page is too long." }
   /^<g id="/ { split($0, quoted, "\""); group = quoted[2]; next }
   /^<\/g>/ { group = "" }
   group != "" { entries[group]++ }

@@ -133,3 +133,6 @@ if __name__ == "__main__":
         strips = " ".join(f"-90,{30 * at - 180},90,{30 * at - 160}" for at in range(count))
         check("cylindrical-equal-area", "90,0", 10, strips)
         check("orthographic", "0,-150", 10, strips)
+
+    # The longest heading, over the tallest map with a frame.
+    check("orthographic", "50,0", 10, " ".join(["40,-10,60,10"] * 12))

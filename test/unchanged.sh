@@ -15,14 +15,27 @@ check() {
 }
 
 check_without() (
-  for name in $1; do names=$(printf '%s\n' $names | grep -vx "$name"); done
+  names=$(printf '%s\n' $names | grep -vx "$1")
   shift
   check "$@"
 )
 
+# The gnomonic page was too long to print, and its rows have moved. The second sum covers its
+# picture, and the words and the order of its rows.
+check_with_long_page() {
+  others=$1
+  content=$2
+  shift 2
+  check_without gnomonic "$others" "$@"
+  found=$("$PROGRAM" gnomonic "$@" |
+    sed -n -e '/^<svg id="map"/,/<\/svg>/p' -e '/^<g id="measured"/,/^<\/g>/s/<[^>]*>/ /gp' \
+      -e '/^<g id="skipped"/,/^<\/g>/s/<[^>]*>/ /gp' | tr -s ' ' | cksum)
+  test "$found" = "$content"
+}
+
 check '3095836530 1302041'
 check '3946023903 472435' --spacing 180
-check '533583326 11185541' --pole 45,10 --spacing 7
+check_with_long_page '2754719832 10680916' '1822677217 208576' --pole 45,10 --spacing 7
 check '2959676951 1720153' --pole -33.9,151.2 --spacing 28
 check '2975048721 890964' --pole 0.000001,-179.9999 --spacing 45
 
@@ -30,8 +43,8 @@ check '2975048721 890964' --pole 0.000001,-179.9999 --spacing 45
 check_without mollweide '1304992646 1291493' --pole 30.0004,0.0003
 
 # These put grid points a hair from halfway between two of the turns that the aspect takes off.
-check '1006037688 9823006' --pole -28.263216,60.000001 --spacing 7.5
-check '4259739001 9662583' --pole 90,135.000001 --spacing 7.5
+check_with_long_page '2399866662 9406118' '2719141765 169532' --pole -28.263216,60.000001 --spacing 7.5
+check_with_long_page '3832539865 9219272' '645231714 183704' --pole 90,135.000001 --spacing 7.5
 check '1841040195 3547330' --pole 44.999993,0.00002 --spacing 15
 
 # These are from before a region could have several boxes, and cover the comparison too.
