@@ -1,14 +1,14 @@
 # Notes
 
 ## Open questions
-- Where boxes overlap, which one should have the points that they share? The ticket for several
-  boxes doesn't say, and rule 1 allows a point only one row. For now it's the first box given.
+None.
 
 ## What must always hold
 1. Every grid point appears exactly once: as an ellipse with its row in the table, or in the list
    of skipped points with its reason. No row is off the page or under another. With `--region`, that
    goes for the region's grid points and no other, and each has the figures or the reason that it
-   has without `--region`. A point that's in several of the region's boxes still appears once.
+   has without `--region`. A point that's in several of the region's boxes still appears once,
+   under the first of them.
 2. No number in the SVG is NaN or infinite.
 3. A point is called infinitely distorted only where the projection itself is. A point within 1e-12°
    of such a place counts as on it.

@@ -13,7 +13,7 @@ for one region.
 | Argument | Meaning |
 |-|-|
 | `PROJECTION` | A world map: `equirectangular`, `mercator`, `cylindrical-equal-area`, `sinusoidal`, `mollweide`, `equal-earth`, `hammer` or `winkel-tripel`. Or an azimuthal one: `azimuthal-equidistant`, `azimuthal-equal-area`, `stereographic`, `orthographic` or `gnomonic`. Or `compare`, to rank them all. |
-| `-p`, `--pole LAT,LON` | The point to use as a world map's north pole, or as an azimuthal map's center. South and west are negative. The default is `90,0`, and `90,LON` just moves the central meridian. |
+| `-p`, `--pole LAT,LON` | The point to use as a world map's north pole, or as an azimuthal map's center. South and west are negative. The default is `90,0`, and `90,LON` just moves the central meridian. A south-up world map of Greenwich takes `--pole -90,180`, since `-90,0` puts 180° in the middle. |
 | `-c`, `--center LAT,LON` | The point to put in the middle of the whole map, with its meridian upright and north up. On an azimuthal map it's the same as `--pole`, and on a world map `--center -30,20` measures as `--pole 60,20` does. It can't be used with `--pole`. |
 | `-r`, `--region SOUTH,WEST,NORTH,EAST` | Keeps only the grid points in this box, edges included, and enlarges the picture to suit. Give it up to 12 times for a region in several boxes. |
 | `-s`, `--spacing DEGREES` | The distance between grid points, 30 by default. The finest is 0.25, for every projection, pole and region. |
@@ -59,6 +59,10 @@ draw it with the same options:
 A point weighs the cosine of its latitude on the earth, so a pole weighs nothing. With no weight,
 `score` and `mean_angle` are empty, and with no measured point all five figures are. Lines with a
 score come first. Then the order is by fewest hidden, lowest score as printed, and name.
+
+One point just beside a place of infinite distortion can swing a score, though a point right on it
+is left out. At `-s 10`, the azimuthal equidistant map scores 50.859 with `-c 0,0`, and 59.966 with
+`-c 0.01,0.01`. A huge `max_area` or a `max_angle` near 180 gives such a point away.
 
 ### Warnings
 A ranking can be bad advice though its figures are right. `compare` then writes a line to standard
@@ -128,10 +132,13 @@ A thirteenth box is refused, and so is any that would be refused alone. At the d
 | too near the edge to measure | So near a cut that a step short enough to miss it is lost in rounding. This only happens within 0.01°. |
 
 ## What's proved, and what isn't
-The proofs are about which points a report has, their order, and why any are skipped. These are only
-tested:
+The proofs are about which points a report has, their order, why any are skipped, the shape of its
+page and which warnings apply. These are only tested:
 - that the figures and the picture are right, and so the scores and the ranking of `compare`
-- reading the command line, with its limit of 12 boxes, its messages and its exit codes
+- reading the command line, with its limit of 12 boxes, its refusal of repeats, its messages and its
+  exit codes
+- that the warnings are written, once each and in order, only after a comparison is printed or saved,
+  and that they never change the CSV or the exit code
 - turning each ellipse, row and line of `compare` into text
 - turning the earth for `--pole` or `--center`. The proofs go by a point's position after that turn,
   rounded to 1e-12°, so a point that near a cut counts as on it.
@@ -155,6 +162,9 @@ Proved:
   has, and they add up to the region's grid points.
 - Reordering the boxes, or splitting the same points into other boxes, can't change those counts, or
   the totals and extremes that `compare` works out its figures from.
+- The warning of too few points applies exactly when the region has fewer than 30 grid points, and has
+  their number. The other applies exactly when there's no center or pole, and going east through one
+  of the boxes takes you across 180° between its edges.
 - The nearby points from which a scale is measured are never on a cut, or across one.
 - A point is called infinitely distorted exactly when it's on a fixed list of the places where that
   projection's scale has no bound, and never because of a measurement. That the list is right is
@@ -180,7 +190,8 @@ What the tests check:
   70 digits (test/model.py). It covers every projection in six aspects, and in 54 more that put grid
   points from 0.000001° to 0.2° from the map's poles, its seam, its horizon and the point opposite
   its center. Figures are right to their last digit, but in those 54, a scale within a degree of a
-  cut may be off by a further 2 parts in 100,000. Seven more aspects are given by `--center`.
+  cut may be off by a further 2 parts in 100,000. Seven more aspects are given by `--center`, and
+  four put a point beside the pole of an oblique Mollweide map.
 - Each line of `compare` has the counts and the extremes of that projection's report, and the model's
   score and mean angle (test/compare.py).
 - A region's picture is enlarged as far as it should be, and has its frame, a true key and the right
