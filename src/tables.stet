@@ -47,6 +47,7 @@ pub type Layout {
 // A long table grows both ways, so that the page keeps a shape that can be printed. It may
 // always reach down to `bottom`, since the page is that long anyway.
 pub fn measured_layout(row_count: Int, left: Int, top: Int, bottom: Int) -> Layout {
+  // It keeps above `bottom`, or is short, or is as wide as it's long.
   claim result.area().bottom <= bottom or result.block_rows <= least_full_block or result.is_squat()
 
   block_width = 508
@@ -55,6 +56,8 @@ pub fn measured_layout(row_count: Int, left: Int, top: Int, bottom: Int) -> Layo
   longest = max(least_full_block, max(rows_that_fit, rows_of_a_square))
   blocks = max(1, row_count.ceil_div(longest))
   block_rows = max(1, row_count.ceil_div(blocks))
+
+  // Evening out the blocks only shortens them, so they're still no longer than a square's.
   prove block_rows <= longest
   prove if block_rows <= rows_of_a_square {
     block_rows * block_rows * row_height <= row_count * block_width
