@@ -1,22 +1,19 @@
 # Notes
 
-## Open questions
-None.
-
 ## What must always hold
 1. Every grid point appears exactly once: as an ellipse with its row in the table, or in the list
-   of skipped points with its reason. No row is off the page or under another. With `--region`, that
-   goes for the region's grid points and no other, and each has the figures or the reason that it
-   has without `--region`. A point that's in several of the region's boxes still appears once,
-   under the first of them.
+   of skipped points with its reason. With `--region`, that goes for the region's grid points and no
+   other, and each has the figures or the reason that it has without `--region`. A point that's in
+   several of the region's boxes still appears once, under the first of them.
 2. No number in the SVG is NaN or infinite.
-3. A point is called infinitely distorted only where the projection itself is. A point within 1e-12°
-   of such a place counts as on it.
+3. A point is called infinitely distorted only where the projection itself is. A rotated position
+   is rounded to 1e-12°, so a point that near such a place, or any other cut, counts as on it.
 4. No difference reaches across a seam, a pole, a horizon or the point opposite the center.
 5. The figures are right: an equal-area map shows an area scale of 1 everywhere, and a conformal
    map shows no angular error, in any aspect and however near a cut. Within a degree of a cut, a
    scale may be off by 2 parts in 100,000 beyond its rounding.
 6. Each ellipse shows the same distortion as its row in the table, by its shape and by its color.
+   The color goes by the angular error as it's printed, so 9.996° is in the band from 10°.
 7. A skipped point's reason is true, and a point in the frame that's 0.01° or more from every cut
    has an ellipse. A nearer one may be given up as too near the edge to measure.
 8. A spacing under 0.25° is refused before anything is written, and no other positive spacing is
@@ -26,34 +23,26 @@ None.
    picture shows the part of all this that's inside its frame, just as true to the pixel.
 10. Each line of `compare` agrees with that projection's own report for the same options, and its
     three counts add up to the region's grid points. The order of the boxes makes no difference to it.
-11. A report without `--center` or `--region` is exactly as it was before there were such options.
-    With one `--region` or none, a report or a comparison is as it was before there could be several.
-    There are two exceptions: a point within 0.25° of a Mollweide map's pole, where rule 5 comes
-    first, and where the rows go on a page that would break rule 14.
-12. A region has up to 12 boxes. A thirteenth is refused before anything is written, and so is any
-    box that would be refused alone, wherever it stands.
-13. A warning never changes the CSV or the exit code, even if it can't be written. Only a comparison
+11. A region has up to 12 boxes. A thirteenth is refused before anything is written, and so is any
+    box that would be refused alone, wherever it stands. A box whose points all belong to earlier
+    boxes adds no row, but it's accepted, is named in the heading and counts toward the 12.
+12. A warning never changes the CSV or the exit code, even if it can't be written. Only a comparison
     that was printed or saved has any.
-14. No page is more than twice as tall as it's wide, and no row is shrunk or dropped to make it so.
+13. No page is more than twice as tall as it's wide, and no row is shrunk, dropped, off the page or
+    under another.
 
 ## Other rules
 - The earth is a sphere, and a scale of 1 is the scale of the globe that the map is made from.
-- A pole is one grid point, and 180°E is 180°W.
-- An azimuthal map's pole is its center, so without `--pole` it's centered on the North Pole.
+- The grid starts from the equator and the prime meridian, and stays on the earth when the aspect
+  is oblique. It has the poles only if the spacing divides 90, even for a box that reaches one.
+- A pole is one grid point, and its ellipse's arms are those of the prime meridian.
+- 180°E is 180°W, so a box from 180 to -180 is one meridian. Only -180 to 180 goes all round.
 - With `--pole`, the middle of a world map lies due south of that pole.
 - With `--center` at a pole of the earth, the meridian that's named runs down the page from the
   North Pole, and up the page from the South Pole.
-- A box from 180 to -180 is one meridian. Only -180 to 180 goes all round.
-- A box that reaches a pole gets a point there only if the grid has one.
-- A box whose points all belong to earlier boxes is accepted, and named in the heading, though it
-  adds no row. It counts toward the 12.
-- The heading has a line for each box, and the map moves down to make room. Several boxes are
-  numbered from 1, there and in a refusal, which is about the first box that's at fault.
-- The grid starts from the equator and the prime meridian, and stays on the earth when the aspect
-  is oblique. It has the poles only if the spacing divides 90.
+- Several boxes are numbered from 1, in the heading and in a refusal, which is about the first box
+  that's at fault. The map moves down to make room for their lines in the heading.
 - A spacing of about 9.2e12° or more isn't quoted in the heading, which says "a single grid point".
-- At a pole of the earth, the ellipse's arms are those of the prime meridian.
-- A rotated position is rounded to 1e-12°, so a point that near a cut counts as on it.
 - A point that has several reasons to be skipped gets the first of these: being on a pole, the
   horizon or the point opposite the center; beyond the horizon; outside the frame; on the seam.
 - A region's picture is the size of the whole map's. It's enlarged no more than it takes to span two
@@ -62,7 +51,6 @@ None.
 - An enlarged picture's frame has no say in which points are "outside the map's frame".
 - An undistorted ellipse's radius is a fifth of the spacing, and at most 6° and 40 pixels. Ellipses
   are never shrunk to fit, so one that outgrows the picture is cut off at its border.
-- An ellipse's color goes by the angular error as it's printed, so 9.996° is in the band from 10°.
 - Ellipses show their row numbers unless they're too small to, and each has its position as a tooltip.
 - Meridians and parallels are drawn at the least multiple of the spacing that's 10° or more, or in
   an enlarged picture 10° divided by the enlargement. They fill the picture, and not just the region.
