@@ -1,8 +1,21 @@
 // These tests run the real main on a simulated machine.
 import server/scenarios { CommandResult, check_all_or_nothing, read_file, run_command }
 
-fn with_tool(scene: fn()) {
+pub fn with_tool(scene: fn()) {
   scenarios.run(main, autostart: false, files: [("old.svg", "an earlier report")], scene)
+}
+
+// The folder of `path` is missing. The error is all that's written.
+pub fn check_failed_save(command: Str, path: Str) {
+  expect run_command("{command} -o {path}")
+    == CommandResult { exit_code: 1, stderr: "tissot: \"{path}\": no such file or folder\n" }
+}
+
+const united_states = "-r 25,-125,49,-67 -r 54,-168,71,-141 -r 19,-160,22,-155 -c 45,-115 -s 5"
+
+// Each has one grid point at a spacing of 10°.
+pub fn tiny_boxes(count: Size) -> Text {
+  List.filled_by(count, at => "-r 30,{20 * at - 160},30,{20 * at - 160}").join(" ")
 }
 
 test "it prints the report, or saves the same one" with scenarios {
@@ -79,124 +92,15 @@ test "the help explains the warnings, and that a repeated option is refused" wit
   })
 }
 
-test "every projection is known by its name, and a wrong name gets the list" with scenarios {
-  words = Projection.all.map(projection => projection.word()).join(", ")
+test "every projection is known by its name, with dashes or underscores" {
   for projection in Projection.all {
     expect Subject.read(projection.word()) == Subject { projection }
     expect Subject.read(projection.name) == Subject { projection }
   }
-
-  with_tool(() => {
-    expect run_command("peters").stderr
-      == "tissot: PROJECTION has to be one of {words}, compare (see --help)\n"
-  })
 }
 
-test "a bad command line is refused, and says which part is wrong" with scenarios {
-  (arguments, part) = each(
-    ("", "PROJECTION"),
-    ("peters", "PROJECTION"),
-    ("hammer -s 0", "--spacing"),
-    ("hammer -s -30", "--spacing"),
-    ("hammer -s NaN", "--spacing"),
-    ("hammer -s inf", "--spacing"),
-    ("hammer -s 30.0000001", "6 decimal places"),
-    ("hammer -p 45", "--pole"),
-    ("hammer -p 90.000001,0", "--pole"),
-    ("hammer -p 0,-181", "--pole"),
-    ("hammer -p 1,2,3", "--pole"),
-    ("hammer -c 45", "--center"),
-    ("hammer -c 90.000001,0", "--center"),
-    ("hammer -c 0,-181", "--center"),
-    ("hammer -c 0.0000001,0", "--center"),
-    ("hammer -c 1,2,3", "--center"),
-    ("hammer --center 52,15 --pole 90,0", "--center"),
-    ("hammer -r 0,0,30", "--region"),
-    ("hammer -r 0,0,30,30,30", "--region"),
-    ("hammer -r 0,,30,30", "--region"),
-    ("hammer -r 0,0,30,east", "--region"),
-    ("hammer -r -90.000001,0,30,30", "--region"),
-    ("hammer -r 0,-181,30,30", "--region"),
-    ("hammer -r 0,0,91,30", "--region"),
-    ("hammer -r 0,0,30,180.000001", "--region"),
-    ("hammer -r 0,0,30,30.0000001", "--region"),
-    ("hammer -r 30,0,0,30", "--region has SOUTH above NORTH"),
-    ("hammer -r 0,0,1,1 -s 0.1", "--spacing"),
-    ("compare --center 52,15 --pole 90,0", "--center"),
-    ("compare -r 30,0,0,30", "--region"),
-    ("compare -r 35,5,55,25", "--region"),
-    ("compare -s 0.1", "--spacing"),
-  )
-
+test "a spacing with too many zeros to hold gives a single grid point" with scenarios {
   with_tool(() => {
-    refused = run_command(arguments)
-    expect refused.exit_code == 2 and refused.stdout == "" and refused.stderr.contains(part)
-  })
-}
-
-test "a region with no grid point is refused, and nothing is written" with scenarios {
-  with_tool(() => {
-    refusal = "tissot: --region has no grid point at this spacing (see --help)\n"
-    for out in ["", " -o old.svg"] {
-      expect run_command("mollweide --region 35,5,55,25{out}")
-        == CommandResult { exit_code: 2, stderr: refusal }
-    }
-
-    expect read_file("old.svg") == "an earlier report"
-    expect run_command("mollweide --region 35,5,55,25 -s 10").stdout.count("<ellipse ") == 4
-  })
-}
-
-test "a grid that couldn't finish is refused, and nothing is written" with scenarios {
-  arguments = each(
-    "mercator -s 0.01",
-    "hammer --pole 45,10 --spacing 0.249999",
-    "orthographic -s 0.000001 -o old.svg",
-    "mollweide -s 0",
-  )
-
-  with_tool(() => {
-    refusal = "tissot: --spacing must be 0.25 or more, with at most 6 decimal places (see --help)\n"
-    expect run_command(arguments) == CommandResult { exit_code: 2, stderr: refusal }
-    expect read_file("old.svg") == "an earlier report"
-  })
-}
-
-// The folder is missing, so a spacing that's accepted fails with 1 before any of its grid is made.
-fn check_spacing(map: Str, spacing: Str, is_too_fine: Bool) {
-  run = run_command("{map} -s {spacing} -o no/map.svg")
-  if is_too_fine {
-    expect run.exit_code == 2 and run.stdout == ""
-    expect run.stderr.contains("--spacing") and run.stderr.contains("0.25")
-  } else {
-    expect run.exit_code == 1 and run.stderr.contains("no/map.svg")
-  }
-}
-
-test "a spacing just under 0.25° is refused, and 0.25° isn't" with scenarios {
-  with_tool(() => {
-    check_spacing("hammer --pole 45,10", "0.249999", is_too_fine: true)
-    check_spacing("mercator", "0.25", is_too_fine: false)
-  })
-}
-
-test "any spacing under 0.25° is refused with the limit, and any other is accepted" (
-  projection: Projection,
-  pole: Point,
-  millionths: Int,
-) with scenarios {
-  map = "{projection.name.replace("_", "-")} -p {pole.latitude},{pole.longitude}"
-  with_tool(() => {
-    for spacing in [millionths, millionths % 500_000, 250_000 + millionths % 3] {
-      check_spacing(map, "{Degrees.units(spacing)}", is_too_fine: spacing < 250_000)
-    }
-  })
-}
-
-test "a spacing with too many zeros to hold is still judged by the limit" with scenarios {
-  with_tool(() => {
-    refused = run_command("mercator -s 0.0000001")
-    expect refused.exit_code == 2 and refused.stderr.contains("0.25")
     expect run_command("mercator -s 10000000000000").stdout.count("<ellipse ") == 1
   })
 }
@@ -209,23 +113,8 @@ test "the widest spacings all give the same report, but for its heading" with sc
   })
 }
 
-test "the limit is the same at every power of ten" with scenarios {
-  with_tool(() => {
-    for power in [-400, -20, -7, -6, -2, -1, 0, 3, 12, 13, 20, 308, 400] {
-      plain = if power < 0 { "0.{"0".repeat(-power - 1)}3" } else { "3{"0".repeat(power)}" }
-      for spacing in [plain, "3e{power}"] {
-        check_spacing("hammer", spacing, is_too_fine: power < -1)
-        check_spacing("hammer", "-{spacing}", is_too_fine: true)
-      }
-    }
-  })
-}
-
 test "a file that can't be written is reported" with scenarios {
-  with_tool(() => {
-    expect run_command("hammer -o no/map.svg")
-      == CommandResult { exit_code: 1, stderr: "tissot: \"no/map.svg\": no such file or folder\n" }
-  })
+  with_tool(() => check_failed_save("hammer", "no/map.svg"))
 }
 
 fn check_comparison(arguments: Str, csv: Str, stderr: Str = "") {
@@ -349,13 +238,6 @@ test "compare ranks the projections for a pole, which has no weight" with scenar
   )
 }
 
-const united_states = "-r 25,-125,49,-67 -r 54,-168,71,-141 -r 19,-160,22,-155 -c 45,-115 -s 5"
-
-// Each has one grid point at a spacing of 10°.
-fn tiny_boxes(count: Size) -> Text {
-  List.filled_by(count, at => "-r 30,{20 * at - 160},30,{20 * at - 160}").join(" ")
-}
-
 test "compare ranks the projections for the United States" with scenarios {
   check_comparison(
     "compare {united_states}",
@@ -470,52 +352,6 @@ test "boxes that overlap or repeat compare as the one box that they make up" wit
   with_tool(() => {
     expect run_command("compare -r 0,170,90,-150 -r 0,120,90,180 -r 0,170,90,-150 -r 30,150,30,150")
       == run_command("compare -r 0,120,90,-150")
-  })
-}
-
-fn check_refusal(arguments: Str, message: Str) {
-  for subject in ["hammer", "compare", "hammer -o old.svg", "compare -o new.csv"] {
-    expect run_command("{subject} {arguments}")
-      == CommandResult { exit_code: 2, stderr: "tissot: {message} (see --help)\n" }
-  }
-
-  expect read_file("old.svg") == "an earlier report" and read_file("new.csv") is none
-}
-
-test "a thirteenth box is refused, even if it's a repeat" with scenarios {
-  with_tool(() => {
-    for boxes in [tiny_boxes(13), "{tiny_boxes(12)} {tiny_boxes(1)}"] {
-      check_refusal("{boxes} -c 40,-50 -s 10", "--region can't be given more than 12 times")
-    }
-  })
-}
-
-test "a refusal says which box is at fault" with scenarios {
-  with_tool(() => {
-    check_refusal(
-      "-r 19,-160,22,-155 -r 25,-125,49,-67",
-      "--region box 1 of 2 (19,-160,22,-155) has no grid point at this spacing",
-    )
-    check_refusal(
-      "-r 71,-168,54,-141 -r 25,-125,49,-67 -s 5",
-      "--region box 1 of 2 (71,-168,54,-141) has SOUTH above NORTH",
-    )
-  })
-}
-
-test "a box that's refused alone is refused wherever it stands" with scenarios {
-  at = each(0..3)
-  with_tool(() => {
-    for (box, message) in [
-      ("1,1,2.5,2", "--region box {at + 1} of 3 (1,1,2.5,2) has no grid point at this spacing"),
-      ("30,0,0,30", "--region box {at + 1} of 3 (30,0,0,30) has SOUTH above NORTH"),
-      ("0,0,30", "--region {GivenBox.misfit}"),
-      ("0,0,91,30", "--region {GivenBox.misfit}"),
-    ] {
-      var boxes: List<Text> = ["-r -90,-180,90,180", "-r 0,0,30,30"]
-      boxes.insert(at, "-r {box}")
-      check_refusal(boxes.join(" "), message)
-    }
   })
 }
 
@@ -680,11 +516,6 @@ test "a report never warns, and nor does a comparison that's refused or can't be
       exit_code: 1,
       stderr: "tissot: \"no/plate.csv\": no such file or folder\n",
     }
-
-    check_refusal(
-      "-r 0,150,30,-150 -r 1,1,2,2",
-      "--region box 2 of 2 (1,1,2,2) has no grid point at this spacing",
-    )
   })
 }
 
@@ -712,43 +543,6 @@ test "compare warns that the world maps cut Fiji in two" with scenarios {
       """,
     split_warning,
   )
-}
-
-test "a second center is refused" with scenarios {
-  with_tool(() => check_refusal("--center 10,10 --center 20,20", "--center was given twice"))
-}
-
-test "a second output is refused, and neither file is written" with scenarios {
-  with_tool(() => {
-    expect run_command("hammer -o old.svg -s 10 --out new.svg")
-      == CommandResult { exit_code: 2, stderr: "tissot: --out was given twice (see --help)\n" }
-    expect read_file("old.svg") == "an earlier report" and read_file("new.svg") is none
-  })
-}
-
-test "a repeated option is refused in either spelling, even with the same value" with scenarios {
-  (short, long, value) = each(
-    ("-p", "--pole", "90,0"),
-    ("-c", "--center", "10,10"),
-    ("-s", "--spacing", "30"),
-    ("-o", "--out", "old.svg"),
-  )
-
-  spellings: List<Text> = ["{short} {value}", "{short}{value}", "{long} {value}", "{long}={value}"]
-  with_tool(() => {
-    for first in spellings {
-      for second in spellings {
-        for arguments in ["hammer {first} {second}", "{first} compare -r 0,150,30,-150 {second}"] {
-          expect run_command(arguments) == CommandResult {
-            exit_code: 2,
-            stderr: "tissot: {long} was given twice (see --help)\n",
-          }
-        }
-      }
-    }
-
-    expect read_file("old.svg") == "an earlier report"
-  })
 }
 
 test "beside an oblique Mollweide map's pole, a parallel's scale is right" with scenarios {
