@@ -25,6 +25,51 @@ test "compare ranks the projections for the whole earth" with scenarios {
   )
 }
 
+test "compare ranks the projections for the whole earth, south up" with scenarios {
+  check_comparison(
+    "compare -p -90,180 -s 20",
+    """
+      projection,score,mean_angle,max_angle,min_area,max_area,measured,hidden,skipped
+      winkel-tripel,26.371,22.47,68.20,0.818,2.542,153,0,9
+      equirectangular,34.507,17.37,89.51,1.000,5.759,153,0,9
+      equal-earth,36.241,29.03,109.13,1.000,1.000,153,0,9
+      mollweide,37.550,31.39,116.67,1.000,1.000,153,0,9
+      hammer,39.320,33.93,98.84,1.000,1.000,153,0,9
+      mercator,43.342,0.00,0.00,1.000,33.163,153,0,9
+      sinusoidal,45.069,36.43,107.95,1.000,1.000,153,0,9
+      azimuthal-equidistant,53.372,33.79,125.60,1.005,17.087,162,0,0
+      cylindrical-equal-area,53.706,31.64,140.60,1.000,1.000,153,0,9
+      azimuthal-equal-area,71.832,49.39,160.08,1.000,1.000,162,0,0
+      stereographic,37.250,0.00,0.00,1.015,9.239,108,54,0
+      orthographic,41.439,33.07,58.72,0.342,0.985,72,72,18
+      gnomonic,30.426,16.33,25.12,1.047,3.765,54,90,18
+      """,
+  )
+}
+
+test "compare ranks the projections for the single point of a vast spacing" with scenarios {
+  check_comparison(
+    "compare -p 45,10 -s 10000000000000",
+    """
+      projection,score,mean_angle,max_angle,min_area,max_area,measured,hidden,skipped
+      mercator,0.000,0.00,0.00,1.941,1.941,1,0,0
+      stereographic,0.000,0.00,0.00,1.390,1.390,1,0,0
+      winkel-tripel,2.973,3.41,3.41,0.997,0.997,1,0,0
+      equal-earth,5.024,5.75,5.75,1.000,1.000,1,0,0
+      azimuthal-equidistant,5.459,6.25,6.25,1.115,1.115,1,0,0
+      mollweide,5.811,6.66,6.66,1.000,1.000,1,0,0
+      azimuthal-equal-area,8.233,9.42,9.42,1.000,1.000,1,0,0
+      sinusoidal,8.499,9.73,9.73,1.000,1.000,1,0,0
+      hammer,9.916,11.34,11.34,1.000,1.000,1,0,0
+      equirectangular,16.586,18.92,18.92,1.393,1.393,1,0,0
+      gnomonic,18.094,20.62,20.62,2.961,2.961,1,0,0
+      orthographic,18.094,20.62,20.62,0.696,0.696,1,0,0
+      cylindrical-equal-area,33.172,37.33,37.33,1.000,1.000,1,0,0
+      """,
+    few_points_warning("1 grid point"),
+  )
+}
+
 test "compare ranks the projections for Europe" with scenarios {
   check_comparison(
     "compare --region 35,-10,70,40 --center 52,15 --spacing 5",

@@ -6,6 +6,11 @@ pub fn with_tool(scene: fn()) {
   scenarios.run(main, autostart: false, files: [("old.svg", "an earlier report")], scene)
 }
 
+fn saved_report(command: Str) -> Text {
+  expect run_command("{command} -o map.svg") == CommandResult {}
+  read_file("map.svg") else panic("the map was saved")
+}
+
 // The CSV is the same whether it's printed or saved, and so are the warnings.
 pub fn check_comparison(arguments: Str, csv: Str, stderr: Str = "") {
   with_tool(() => {
@@ -91,6 +96,8 @@ test "a center gives the same report as the pole that it stands for" with scenar
 test "a spacing with too many zeros to hold gives a single grid point" with scenarios {
   with_tool(() => {
     expect run_command("mercator -s 10000000000000").stdout.count("<ellipse ") == 1
+    expect saved_report("equal_earth -s 1e13")
+      .contains(">Normal aspect, with a single grid point.<")
   })
 }
 
@@ -102,11 +109,17 @@ test "the widest spacings all give the same report, but for its heading" with sc
   })
 }
 
+test "a box round the whole earth is named in the heading, and has no frame" with scenarios {
+  with_tool(() => {
+    svg = saved_report("hammer -r -90,-180,90,180")
+    expect svg.contains(">The region is 90°S to 90°N, and east from 180°W to 180°E.<")
+    expect not svg.contains("id=\"frame\"")
+  })
+}
+
 test "a small region's ellipses are large enough to show their numbers" with scenarios {
   with_tool(() => {
-    expect run_command("hammer -c 46.75,8.25 -r 45.75,6,47.75,10.5 -s 0.25 -o alps.svg")
-      == CommandResult {}
-    svg = read_file("alps.svg") else panic("the map was saved")
+    svg = saved_report("hammer -c 46.75,8.25 -r 45.75,6,47.75,10.5 -s 0.25")
     expect svg.count("<ellipse ") == 171 and svg.count("</text></g>\n<g transform") == 170
     expect svg.contains(">171</text></g>")
   })
@@ -114,8 +127,7 @@ test "a small region's ellipses are large enough to show their numbers" with sce
 
 test "the report of the United States goes box by box" with scenarios {
   with_tool(() => {
-    expect run_command("azimuthal-equal-area {united_states} -o usa.svg") == CommandResult {}
-    svg = read_file("usa.svg") else panic("the map was saved")
+    svg = saved_report("azimuthal-equal-area {united_states}")
     ellipses = svg.lines().filter(line => line.contains("<ellipse "))
     expect ellipses.size == 82
     for (number, position) in [
@@ -135,16 +147,14 @@ test "the report of the United States goes box by box" with scenarios {
 test "a saved map's border is painted after the line that runs along it" with scenarios {
   projection = each("equirectangular", "orthographic", "winkel-tripel")
   with_tool(() => {
-    expect run_command("{projection} -o map.svg") == CommandResult {}
-    svg = read_file("map.svg") else panic("the map was saved")
+    svg = saved_report(projection)
     expect svg.cut_text("id=\"outline\"").0.contains("id=\"graticule\"")
   })
 }
 
 test "a map that hides half of the earth has a page that can be printed" with scenarios {
   with_tool(() => {
-    expect run_command("orthographic -s 5 -o globe.svg") == CommandResult {}
-    svg = read_file("globe.svg") else panic("the map was saved")
+    svg = saved_report("orthographic -s 5")
     [width, height] = svg.lines()[0].split('"').filter_map(value => value.to_int())[..2] else {
       panic("the page has a size")
     }
@@ -160,8 +170,7 @@ test "beside an oblique Mollweide map's pole, a parallel's scale is right" with 
     each(("29.985,0.01", "0.103"), ("29.999412,0.000388", "0.035"), ("29.998906,0.000722", "0.027"))
 
   with_tool(() => {
-    expect run_command("mollweide -p {pole} -o oblique.svg") == CommandResult {}
-    svg = read_file("oblique.svg") else panic("the map was saved")
+    svg = saved_report("mollweide -p {pole}")
     row = svg.lines().first_where(line => line.contains(">18</tspan>")) else panic("it has 60 rows")
     cells = row.split_text("</tspan>").map(cell => copy (cell.cut_last('>').1 else ""))
     expect cells[..3] == ["18", "30°N", "0°"] and cells[4] == scale

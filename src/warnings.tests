@@ -101,6 +101,30 @@ test "compare warns that the world maps cut Fiji in two" with scenarios {
   )
 }
 
+test "a box across 180° gets both warnings, but giving even the default pole stops the second"
+    with scenarios {
+  csv = """
+    projection,score,mean_angle,max_angle,min_area,max_area,measured,hidden,skipped
+    equirectangular,6.072,3.82,8.23,1.000,1.155,4,0,2
+    mercator,7.173,0.00,0.00,1.000,1.333,4,0,2
+    cylindrical-equal-area,9.799,7.62,16.43,1.000,1.000,4,0,2
+    azimuthal-equidistant,18.911,18.79,25.66,1.209,1.571,6,0,0
+    stereographic,20.221,0.00,0.00,1.778,4.000,6,0,0
+    equal-earth,21.991,23.83,31.71,1.000,1.000,4,0,2
+    winkel-tripel,23.497,26.01,32.10,0.964,0.993,4,0,2
+    mollweide,27.066,26.22,42.63,1.000,1.000,4,0,2
+    azimuthal-equal-area,27.198,28.49,38.94,1.000,1.000,6,0,0
+    gnomonic,34.657,38.94,38.94,8.000,8.000,3,0,3
+    orthographic,34.657,38.94,38.94,0.500,0.500,3,0,3
+    hammer,38.756,40.19,56.23,1.000,1.000,4,0,2
+    sinusoidal,41.896,30.82,66.41,1.000,1.000,4,0,2
+    """
+
+  few_points = few_points_warning("6 grid points")
+  check_comparison("compare -r 0,150,30,-150", csv, few_points + split_warning)
+  check_comparison("compare -r 0,150,30,-150 -p 90,0", csv, few_points)
+}
+
 test "a box that only reaches 180° isn't cut in two, but a millionth more is" with scenarios {
   with_tool(() => {
     for (west, east) in [
