@@ -1,13 +1,5 @@
-import ./grid { Latitude, Longitude }
-
-fn at(latitude: Latitude, longitude: Longitude) -> Point { Point { latitude, longitude } }
-
-fn opposite(point: Point) -> Point {
-  at(
-    -point.latitude,
-    if point.longitude > 0 { point.longitude - 180 } else { point.longitude + 180 },
-  )
-}
+import ./grid { Latitude }
+import ./helpers { at, opposite }
 
 test "the normal aspect moves nothing" (point: Point) {
   aspect = Aspect(north_pole)

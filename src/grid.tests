@@ -1,9 +1,9 @@
+import ./helpers { at }
+
 fn points(spacing: Spacing) -> List<Point> {
   grid = Grid { spacing }
   List.filled_by(grid.size(), index => grid.point(index))
 }
-
-fn at(latitude: Latitude, longitude: Longitude) -> Point { Point { latitude, longitude } }
 
 expect points(90) == [at(90, 0), at(0, -90), at(0, 0), at(0, 90), at(0, 180), at(-90, 0)]
 expect points(180) == [at(0, 0), at(0, 180)]

@@ -2,6 +2,7 @@ import math { pi }
 import vectors { vec2 }
 import ./aspect { north_pole }
 import ./grid { Latitude, Longitude, Point }
+import ./helpers { opposite }
 
 fn length(line: Line) -> F64 {
   var total = 0.0
@@ -60,9 +61,7 @@ test "an azimuthal map's lines reach its frame, and neither pass it nor jump" (p
     rim = outline(projection)[0].length()
     var tracer = Tracer { projection, aspect: Aspect(pole), longest: 0.1 }
     tracer.follow(:meridian(pole.longitude))
-    tracer.follow(
-      :meridian(if pole.longitude > 0 { pole.longitude - 180 } else { pole.longitude + 180 })
-    )
+    tracer.follow(:meridian(opposite(pole).longitude))
     expect total_length(tracer.lines) >= 2.0 * rim - 1e-5
     for line in tracer.lines {
       expect line.all(position => position.length() <= rim + 1e-9)
@@ -74,49 +73,59 @@ test "an azimuthal map's lines reach its frame, and neither pass it nor jump" (p
 // About the size of a pixel on most of the maps. The program's longest piece is ten of them.
 const pixel = 0.006
 
+fn closed(border: Line) -> Line { border + [border[0]] }
+
+// Returns none if the course doesn't go that far, or is off the map there.
+fn true_position(projection: Projection, aspect: Aspect, course: Course, along: Degrees) -> Vec2? {
+  place = aspect.place(match course {
+    :meridian(longitude) => Point { latitude: try Latitude.of(along), longitude }
+    :parallel(latitude) => Point { latitude, longitude: try Longitude.of(along) }
+  })
+
+  if projection.is_in_frame(place) { projection.project(place) } else { none }
+}
+
+// Lines bend most sharply beside the map's pole and the point opposite it. Returns the meridians
+// and the parallels that pass those and `elsewhere` by each of `misses`, with how far along they do
+// so.
+fn courses_past(pole: Point, elsewhere: Point, misses: [Degrees]) -> List<(Course, Degrees)> {
+  var courses = List<(Course, Degrees)>()
+  for point in [pole, opposite(pole), elsewhere] {
+    for miss in misses {
+      if Longitude.of(point.longitude + miss) is some(longitude) {
+        courses.push((:meridian(longitude), point.latitude))
+      }
+
+      if Latitude.of(point.latitude + miss) is some(latitude) {
+        courses.push((:parallel(latitude), point.longitude))
+      }
+    }
+  }
+
+  courses
+}
+
 // Checks that the line that's drawn for a course passes each of its points within 3° of `around`.
 // Where the course grazes the edge of the map, the outline may stand for it.
 fn check_line(projection: Projection, aspect: Aspect, course: Course, around: Degrees) {
   var tracer = Tracer { projection, aspect, longest: 10.0 * pixel }
   tracer.follow(course)
-  var border = outline(projection)
-  border.push(border[0])
-  drawn = tracer.lines + [border]
+  drawn = tracer.lines + [closed(outline(projection))]
   for twentieths in -60..=60 {
     along = around + Degrees(0.05) * twentieths
-    point = match course {
-      :meridian(longitude) => Point { latitude: Latitude.of(along) else continue, longitude }
-      :parallel(latitude) => Point { latitude, longitude: Longitude.of(along) else continue }
-    }
-
-    place = aspect.place(point)
-    if not projection.is_in_frame(place) { continue }
-    expect passes(drawn, projection.project(place), pixel / 4.0)
+    position = true_position(projection, aspect, course, along) else continue
+    expect passes(drawn, position, pixel / 4.0)
   }
 }
 
-// Lines bend most sharply beside the map's pole and the point opposite it.
 test "a line is drawn where it really goes, even through or beside a map's poles" (
   projection: Projection,
   pole: Point,
   hundredths: i8,
   elsewhere: Point,
 ) {
-  opposite = Point {
-    latitude: -pole.latitude,
-    longitude: if pole.longitude > 0 { pole.longitude - 180 } else { pole.longitude + 180 },
-  }
-
-  for point in [pole, opposite, elsewhere] {
-    for miss in [Degrees(0), Degrees(0.01) * Int(hundredths)] {
-      if Longitude.of(point.longitude + miss) is some(longitude) {
-        check_line(projection, Aspect(pole), :meridian(longitude), point.latitude)
-      }
-
-      if Latitude.of(point.latitude + miss) is some(latitude) {
-        check_line(projection, Aspect(pole), :parallel(latitude), point.longitude)
-      }
-    }
+  for (course, around) in courses_past(pole, elsewhere, [0, Degrees(0.01) * Int(hundredths)]) {
+    check_line(projection, Aspect(pole), course, around)
   }
 }
 
@@ -142,8 +151,7 @@ fn check_enlarged_line(
   closeup = Closeup { middle, reach: vec2(520.0, 420.0) * small_pixel, enlargement }
   var tracer = Tracer { projection, aspect, longest: 10.0 * small_pixel, closeup }
   tracer.follow(course)
-  var border = enlarged_outline(projection, 10.0 * small_pixel)
-  border.push(border[0])
+  border = closed(enlarged_outline(projection, 10.0 * small_pixel))
   drawn = tracer.lines + [border]
   for step in [Degrees(0.000002), Degrees(0.0002), Degrees(0.02)] {
     for count in -30..=30 {
@@ -163,37 +171,16 @@ fn check_enlarged_line(
   }
 }
 
-fn true_position(projection: Projection, aspect: Aspect, course: Course, along: Degrees) -> Vec2? {
-  place = aspect.place(match course {
-    :meridian(longitude) => Point { latitude: try Latitude.of(along), longitude }
-    :parallel(latitude) => Point { latitude, longitude: try Longitude.of(along) }
-  })
-
-  if projection.is_in_frame(place) { projection.project(place) } else { none }
-}
-
 test "an enlarged line is as true to the pixel, even through or beside a map's poles" (
   projection: Projection,
   pole: Point,
-  misses: i8,
+  steps: i8,
   elsewhere: Point,
   times: Enlargement,
 ) {
-  opposite = Point {
-    latitude: -pole.latitude,
-    longitude: if pole.longitude > 0 { pole.longitude - 180 } else { pole.longitude + 180 },
-  }
-
-  for point in [pole, opposite, elsewhere] {
-    for miss in [Degrees(0), Degrees(0.0001) * Int(misses), Degrees(0.01) * Int(misses)] {
-      if Longitude.of(point.longitude + miss) is some(longitude) {
-        check_enlarged_line(projection, Aspect(pole), :meridian(longitude), point.latitude, times)
-      }
-
-      if Latitude.of(point.latitude + miss) is some(latitude) {
-        check_enlarged_line(projection, Aspect(pole), :parallel(latitude), point.longitude, times)
-      }
-    }
+  misses: List<Degrees> = [0, Degrees(0.0001) * Int(steps), Degrees(0.01) * Int(steps)]
+  for (course, around) in courses_past(pole, elsewhere, misses) {
+    check_enlarged_line(projection, Aspect(pole), course, around, times)
   }
 }
 
@@ -211,8 +198,7 @@ test "an enlarged picture has a line that only just dips into the map's frame" {
 test "an enlarged border keeps to the map's true edge" {
   projection = each(Projection.all)
   small_pixel = pixel / 100.0
-  var border = enlarged_outline(projection, 10.0 * small_pixel)
-  border.push(border[0])
+  border = closed(enlarged_outline(projection, 10.0 * small_pixel))
   for step in 0..=200 {
     // The shares crowd toward the ends of each side, where the border bends most.
     share = (pi * F64(step) / 200.0).cos()

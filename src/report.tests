@@ -1,4 +1,5 @@
 import ./grid { Grid, Point, Spacing }
+import ./helpers { Sketch, Step }
 import ./projections { Projection }
 
 fn svg_of(projection: Projection, pole: Point, spacing: Spacing, region: Region? = none) -> Text {
@@ -50,14 +51,13 @@ test "either table may be empty" {
   expect rows(svg_of(:azimuthal_equidistant, north_pole, 180), "skipped").is_empty()
 }
 
-// Poles at multiples of 15° put grid points exactly on the cuts, and a nudge puts them just beside.
-type Fifteens = Int where -6 <= it <= 6
+// Poles at whole steps put grid points exactly on the cuts, and a nudge puts them just beside.
 type Nudge = Int where 0 <= it <= 2
 
 test "every grid point appears exactly once, and no number is NaN or infinite" (
   projection: Projection,
-  north: Fifteens,
-  east: Fifteens,
+  north: Step,
+  east: Step,
   nudges: (Nudge, Nudge),
 ) {
   pole = Point {
@@ -122,17 +122,7 @@ test "a point that boxes share is listed once, under the first of them" {
     == ["90°N 0°", "60°N 180°", "30°N 180°"]
 }
 
-data Sketch { latitudes: (Fifteens, Fifteens), longitudes: (Fifteens, Fifteens) }
 type Sketches = List<Sketch> where 1 <= it.size <= 12
-
-fn Sketch.box(self) -> Box {
-  Box {
-    south: grid.Degrees(15) * min(@latitudes.0, @latitudes.1),
-    west: grid.Degrees(30) * @longitudes.0,
-    north: grid.Degrees(15) * max(@latitudes.0, @latitudes.1),
-    east: grid.Degrees(30) * @longitudes.1,
-  }
-}
 
 test "a region's report has the whole report's rows for its own points, box by box from 1" (
   projection: Projection,

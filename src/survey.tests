@@ -1,8 +1,7 @@
 import math { pi }
 import ./aspect { north_pole }
 import ./grid { Degrees, Latitude, Longitude }
-
-fn at(latitude: Latitude, longitude: Longitude) -> Point { Point { latitude, longitude } }
+import ./helpers { at, opposite }
 
 fn reason(projection: Projection, pole: Point, point: Point) -> Reason? {
   if survey(projection, Aspect(pole), point) is :skipped(found) { found } else { none }
@@ -61,14 +60,13 @@ test "just east or west of an oblique pole, or of the point opposite, the arms h
   millionths: Millionths,
 ) {
   step = Degrees.units(millionths)
-  beside = if longitude > 0 { longitude - step } else { longitude + step }
-  opposite = at(-latitude, if beside > 0 { beside - 180 } else { beside + 180 })
+  beside = at(latitude, if longitude > 0 { longitude - step } else { longitude + step })
   angle = F64(latitude).to_radians()
   distance = F64(step).to_radians() * angle.cos()
   for (projection, point, stretch) in [
-    (Projection.equirectangular, at(latitude, beside), 1.0),
-    (Projection.equirectangular, opposite, 1.0),
-    (Projection.azimuthal_equidistant, opposite, pi),
+    (Projection.equirectangular, beside, 1.0),
+    (Projection.equirectangular, opposite(beside), 1.0),
+    (Projection.azimuthal_equidistant, opposite(beside), pi),
   ] {
     found = ellipse(projection, at(latitude, longitude), point)
     expect (found.east.length() / 1.0.hypot(stretch * angle.tan() / 2.0)).is_near(1.0, 2e-5)

@@ -1,6 +1,7 @@
 // Runs the real main, and checks which comparisons have warnings.
 import server/scenarios { CommandResult, run_command }
 import ./grid { Point }
+import ./helpers { Sketch }
 import ./main { check_comparison, check_failed_save, with_tool }
 
 pub fn few_points_warning(points: Str) -> Text {
@@ -151,24 +152,21 @@ test "a report never warns, and nor does a comparison that can't be saved" with 
   })
 }
 
-// A box's edges, in steps of 15° of latitude and 30° of longitude.
-data Sketch { latitudes: (Step, Step), west: Step, east: Step }
-type Step = Int where -6 <= it <= 6
 type Sketches = List<Sketch> where it.size <= 3
 
-fn Sketch.option(self) -> Text {
-  (one, other) = @latitudes
-  "-r {15 * min(one, other)},{30 * @west},{15 * max(one, other)},{30 * @east}"
+fn option_for(sketch: Sketch) -> Text {
+  box = sketch.box()
+  "-r {box.south},{box.west},{box.north},{box.east}"
 }
 
 // Walks east through the box, and looks for a place where it leaves the map at one edge and carries
 // on from the other.
-fn Sketch.is_cut_in_two(self) -> Bool {
-  var at = Int(@west), has_begun = false
-  while at != @east {
+fn is_cut_in_two(sketch: Sketch) -> Bool {
+  var at = Int(sketch.west), has_begun = false
+  while at != sketch.east {
     if at == 6 {
       at = -6
-      if has_begun and at != @east { return true }
+      if has_begun and at != sketch.east { return true }
     } else {
       at += 1
       has_begun = true
@@ -185,8 +183,8 @@ test "any comparison warns exactly when it has under 30 points, or a box is cut 
   spacing: CoarseSpacing,
   center: Point,
 ) with scenarios {
-  boxes = sketches.map(sketch => sketch.option()).join(" ")
-  is_cut = sketches.any(sketch => sketch.is_cut_in_two())
+  boxes = sketches.map(sketch => option_for(sketch)).join(" ")
+  is_cut = sketches.any(sketch => is_cut_in_two(sketch))
   with_tool(() => {
     for (options, may_be_cut) in [
       ("-s 30", true),
