@@ -2,12 +2,11 @@
 //   [--spacing DEGREES] [-o FILE]
 import cli
 import io
-import system
 import ./aspect { Anchor, north_pole }
 import ./compare
-import ./grid { Degrees, Grid, Latitude, Longitude, Point, Spacing, vast_spacing }
-import ./projections { Projection }
-import ./box { Box }
+import ./faults { region_fault }
+import ./given { GivenBox, GivenPoint, GivenSpacing, Subject }
+import ./grid { Grid }
 import ./region { Region, whole_earth }
 import ./report
 import ./study { Study }
@@ -70,111 +69,6 @@ Options is cli.Cli {
 
 fn Options.anchor(self) -> Anchor {
   if @center is some(center) { :center(center.point) } else { :pole(@pole?.point else north_pole) }
-}
-
-// `projection` is none to compare them all.
-data Subject { projection: Projection? }
-
-Subject is Shown {
-  fn text(self) -> Text { @projection?.word() else "compare" }
-}
-
-Subject is FromText {
-  misfit = "has to be one of equirectangular, mercator, cylindrical-equal-area, sinusoidal, mollweide, equal-earth, hammer, winkel-tripel, azimuthal-equidistant, azimuthal-equal-area, stereographic, orthographic, gnomonic, compare"
-
-  fn read(text: Str) -> Subject? {
-    if text == "compare" { return Subject { projection: none } }
-    Subject { projection: try Projection.from_name(text.replace("-", "_")) }
-  }
-}
-
-data GivenPoint { point: Point }
-
-GivenPoint is Shown {
-  fn text(self) -> Text { "{@point.latitude},{@point.longitude}" }
-}
-
-GivenPoint is FromText {
-  misfit = "must be like 48.85,2.35: a latitude within 90 and a longitude within 180, to 6 places"
-
-  fn read(text: Str) -> GivenPoint? {
-    (first, second) = text.cut(',')
-    GivenPoint { point: try read_point(first, try second) }
-  }
-}
-
-fn read_point(latitude: Str, longitude: Str) -> Point? {
-  Point {
-    latitude: try Latitude.of(try Degrees.read(latitude.trim())),
-    longitude: try Longitude.of(try Degrees.read(longitude.trim())),
-  }
-}
-
-data GivenBox { box: Box }
-
-GivenBox is Shown {
-  fn text(self) -> Text { "{@box.south},{@box.west},{@box.north},{@box.east}" }
-}
-
-GivenBox is FromText {
-  misfit = "must be like 35,-10,70,40: latitudes within 90 and longitudes within 180, to 6 places"
-
-  fn read(text: Str) -> GivenBox? {
-    [first, second, third, fourth] = text.split(',').list() else return none
-    Point { latitude: south, longitude: west } = try read_point(first, second)
-    Point { latitude: north, longitude: east } = try read_point(third, fourth)
-    GivenBox { box: Box { south, west, north, east } }
-  }
-}
-
-// Each box is judged as if it were alone.
-fn region_fault(boxes: [Box], grid: Grid) -> LogLine? {
-  claim (result is none) == every box in boxes {
-    box.south <= box.north and Region { boxes: [box] }.points_among(grid, grid.size()) != 0
-  }
-
-  for at, box in boxes {
-    fault = box_fault(box, grid) else continue
-    if boxes.size == 1 { return "--region {fault}" }
-    return "--region box {at + 1} of {boxes.size} ({as_given(box)}) {fault}"
-  }
-
-  none
-}
-
-fn box_fault(box: Box, grid: Grid) -> LogLine? {
-  if box.south > box.north { return "has SOUTH above NORTH" }
-  if Region { boxes: [box] }.count_points(grid) == 0 { return "has no grid point at this spacing" }
-  none
-}
-
-fn as_given(box: Box) -> LogLine {
-  edges: List<Degrees> = [box.south, box.west, box.north, box.east]
-  system.unquoted_line(edges.map(edge => edge.text().without_trailing_zeros()).join(","))
-}
-
-// The limit has to apply to numbers that Degrees can't hold too, such as 1e-7 and 1e13.
-data GivenSpacing { degrees: Spacing }
-
-GivenSpacing is Shown {
-  fn text(self) -> Text { "{@degrees}" }
-}
-
-GivenSpacing is FromText {
-  misfit = "must be 0.25 or more, with at most 6 decimal places"
-
-  fn read(text: Str) -> GivenSpacing? {
-    if Degrees.read(text) is some(degrees) {
-      return GivenSpacing { degrees: try Spacing.of(degrees) }
-    }
-
-    if is_vast(text) { GivenSpacing { degrees: vast_spacing } } else { none }
-  }
-}
-
-fn is_vast(text: Str) -> Bool {
-  number = text.parse_float() catch e { return e is :too_large and not text.starts_with("-") }
-  number >= F64(vast_spacing)
 }
 
 fn main() -> u8 {

@@ -1,6 +1,7 @@
 // These tests run the real main on a simulated machine, for its help, its files and its reports.
 // compare.tests, warnings.tests and refusals.tests use the same helpers for the rest.
 import server/scenarios { CommandResult, check_all_or_nothing, read_file, run_command }
+import ./projections { Projection }
 
 pub fn with_tool(scene: fn()) {
   scenarios.run(main, autostart: false, files: [("old.svg", "an earlier report")], scene)
@@ -55,13 +56,6 @@ test "the help names every projection and column, and explains the options and t
       expect help.contains(words)
     }
   })
-}
-
-test "every projection is known by its name, with dashes or underscores" {
-  for projection in Projection.all {
-    expect Subject.read(projection.word()) == Subject { projection }
-    expect Subject.read(projection.name) == Subject { projection }
-  }
 }
 
 test "it prints the report, or saves the same one" with scenarios {
