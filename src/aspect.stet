@@ -18,14 +18,22 @@ pub fn fine(angle: Degrees) -> FineDegrees { FineDegrees.units(angle.units * fin
 
 pub const north_pole = Point { latitude: 90, longitude: 0 }
 
-// The two ways in which a user can say how the earth is turned.
-pub type Anchor = pole(Point) | center(Point)
+// How the user said to turn the earth. `unset` turns it as the North Pole does, but means that
+// nobody chose where the seam is.
+pub type Anchor = unset | pole(Point) | center(Point)
+
+pub fn Anchor.point(self) -> Point {
+  match self {
+    :unset => north_pole
+    :pole(point) | :center(point) => point
+  }
+}
 
 pub fn Anchor.aspect(self, family: Family) -> Aspect {
   match (self, family) {
-    (:pole(point), _) | (:center(point), :azimuthal) => Aspect(point)
     (:center(point), :world) =>
       tilted(Pole { latitude: fine(point.latitude + 90), longitude: fine(point.longitude) })
+    else => Aspect(@point())
   }
 }
 

@@ -2,7 +2,7 @@
 //   [--spacing DEGREES] [-o FILE]
 import cli
 import io
-import ./aspect { Anchor, north_pole }
+import ./aspect { Anchor }
 import ./compare
 import ./faults { region_fault }
 import ./given { GivenBox, GivenPoint, GivenSpacing, Subject }
@@ -68,7 +68,8 @@ Options is cli.Cli {
 }
 
 fn Options.anchor(self) -> Anchor {
-  if @center is some(center) { :center(center.point) } else { :pole(@pole?.point else north_pole) }
+  if @center is some(center) { return :center(center.point) }
+  if @pole is some(pole) { :pole(pole.point) } else { :unset }
 }
 
 fn main() -> u8 {
@@ -91,8 +92,7 @@ fn main() -> u8 {
 
   // These come last, since a run that can't save has no ranking to warn of.
   if options.subject.projection is none {
-    is_anchored = options.center is not none or options.pole is not none
-    for warning in warnings(region else whole_earth, grid, is_anchored) {
+    for warning in warnings(region else whole_earth, grid, anchor) {
       Log.line("tissot: warning: {warning}")
     }
   }

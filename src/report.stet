@@ -117,10 +117,11 @@ pub fn write<E>(study: Study, emit: fn(Html) fails E) {
 }
 
 fn subtitle(study: Study) -> Text {
+  point = study.anchor.point()
   aspect = match (study.anchor, study.projection.family) {
-    (:center(point), _) | (:pole(point), :azimuthal) => "Centered on {figures.position(point)}"
-    (:pole(point), :world) if point == north_pole => "Normal aspect"
-    (:pole(point), :world) => "The map's pole is at {figures.position(point)}"
+    (:center(_), _) | (_, :azimuthal) => "Centered on {figures.position(point)}"
+    (_, :world) if point == north_pole => "Normal aspect"
+    (_, :world) => "The map's pole is at {figures.position(point)}"
   }
 
   if study.grid.spacing == vast_spacing { return "{aspect}, with a single grid point." }

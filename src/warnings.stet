@@ -1,5 +1,6 @@
 // What can make a comparison's ranking bad advice, though all of its figures are right.
 import system
+import ./aspect { Anchor }
 import ./grid { Grid }
 import ./region { Region }
 
@@ -19,19 +20,18 @@ pub Warning is Shown {
   }
 }
 
-// `is_anchored` says whether the user gave a center or a pole, and so chose where the seam is.
-pub fn warnings(region: Region, grid: Grid, is_anchored: Bool) -> List<Warning> {
+pub fn warnings(region: Region, grid: Grid, anchor: Anchor) -> List<Warning> {
   claim every count: Int {
     result.has(:few_points(count))
       == (count == region.points_among(grid, grid.size()) and count < 30)
   }
 
   claim result.has(:cut_in_two)
-    == (not is_anchored and any box in region.boxes { box.is_cut_at_180() })
+    == (anchor is :unset and any box in region.boxes { box.is_cut_at_180() })
 
   var found = List<Warning>()
   count = region.count_points(grid)
   if count < enough_points { found.push(:few_points(count)) }
-  if not is_anchored and region.boxes.any(box => box.runs_across_180()) { found.push(:cut_in_two) }
+  if anchor is :unset and region.boxes.any(box => box.runs_across_180()) { found.push(:cut_in_two) }
   found
 }
