@@ -1,6 +1,6 @@
 // Reads the values on the command line. Each `misfit` is the refusal of a value that can't be read.
 import ./box { Box }
-import ./grid { Degrees, Latitude, Longitude, Point, Spacing, vast_spacing }
+import ./grid { Degrees, Grid, Latitude, Longitude, Point, Spacing }
 import ./projections { Projection }
 
 // `projection` is none to compare them all.
@@ -59,25 +59,28 @@ pub GivenBox is FromText {
 }
 
 // The limit has to apply to numbers that Degrees can't hold too, such as 1e-7 and 1e13.
-pub data GivenSpacing { degrees: Spacing }
+pub data GivenSpacing { grid: Grid }
 
 pub GivenSpacing is Shown {
-  fn text(self) -> Text { "{@degrees}" }
+  fn text(self) -> Text { "{@grid.step()}" }
 }
 
 pub GivenSpacing is FromText {
   misfit = "must be 0.25 or more, with at most 6 decimal places"
 
   fn read(text: Str) -> GivenSpacing? {
-    if Degrees.read(text) is some(degrees) {
-      return GivenSpacing { degrees: try Spacing.of(degrees) }
+    if Degrees.read(text) is some(degrees) and degrees < too_wide {
+      return GivenSpacing { grid: Grid { spacing: try Spacing.of(degrees) } }
     }
 
-    if is_vast(text) { GivenSpacing { degrees: vast_spacing } } else { none }
+    if is_too_wide(text) { GivenSpacing { grid: Grid { spacing: none } } } else { none }
   }
 }
 
-fn is_vast(text: Str) -> Bool {
+// Degrees ends here, at about 9.2e12.
+const too_wide = Degrees.units(Int.max_value())
+
+fn is_too_wide(text: Str) -> Bool {
   number = text.parse_float() catch e { return e is :too_large and not text.starts_with("-") }
-  number >= F64(vast_spacing)
+  number >= F64(too_wide)
 }

@@ -52,7 +52,8 @@ data Options {
   // the point to put in the middle of the whole map, north up (not with --pole)
   center: GivenPoint?,
   region: List<GivenBox>,  // keep only the grid points in this box, edges included
-  spacing: GivenSpacing = GivenSpacing { degrees: 30 },  // between grid points, at least 0.25
+  // between grid points, at least 0.25
+  spacing: GivenSpacing = GivenSpacing { grid: Grid { spacing: 30 } },
   out: cli.File?,  // save the SVG or the CSV here, instead of printing it
 }
   where pole is none or center is none, "--center can't be used with --pole",
@@ -74,7 +75,7 @@ fn Options.anchor(self) -> Anchor {
 
 fn main() -> u8 {
   options = cli.read<Options>("tissot", reject_repeats: true) catch e { return cli.report(e) }
-  grid = Grid { spacing: options.spacing.degrees }
+  grid = options.spacing.grid
   boxes = options.region.map(given => given.box)
   if region_fault(boxes, grid) is some(fault) { return cli.report(cli.invalid("tissot", fault)) }
 

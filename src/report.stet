@@ -3,7 +3,7 @@ import markup
 import ./area { Area }
 import ./aspect { north_pole }
 import ./figures
-import ./grid { Point, vast_spacing }
+import ./grid { Point }
 import ./map { Band, Panel }
 import ./box { Box }
 import ./region { Region }
@@ -124,8 +124,8 @@ fn subtitle(study: Study) -> Text {
     (_, :world) => "The map's pole is at {figures.position(point)}"
   }
 
-  if study.grid.spacing == vast_spacing { return "{aspect}, with a single grid point." }
-  "{aspect}, with a grid point every {figures.degrees(study.grid.spacing)}."
+  spacing = study.grid.spacing else return "{aspect}, with a single grid point."
+  "{aspect}, with a grid point every {figures.degrees(spacing)}."
 }
 
 // A line for each box.
