@@ -1,5 +1,5 @@
 // The part of the earth that one `--region` names.
-import ./grid { Latitude, Longitude, Point }
+import ./grid { Grid, Latitude, Longitude, Point }
 
 // It runs east from `west`, and so crosses 180° if `east` is less.
 pub data Box { south: Latitude, west: Longitude, north: Latitude, east: Longitude }
@@ -24,6 +24,16 @@ pub fn Box.contains(self, point: Point) -> Bool {
   point.latitude.abs() == 90
     or @spans(point.longitude)
     or (point.longitude.abs() == 180 and @spans(-point.longitude))
+}
+
+pub fn Box.has_grid_point(self, grid: Grid) -> Bool {
+  claim result == any index in 0..grid.size() { @has(grid.point(index)) }
+
+  for index in 0..grid.size() {
+    if @contains(grid.point(index)) { return true }
+  }
+
+  false
 }
 
 // Going east from its western edge, you leave that edge, and then meet 180° before its eastern one.

@@ -1,4 +1,4 @@
-import ./grid { Grid, Spacing }
+import ./grid { Spacing }
 import ./region { Region }
 
 fn box(south: Latitude, west: Longitude, north: Latitude, east: Longitude) -> Box {
@@ -8,7 +8,8 @@ fn box(south: Latitude, west: Longitude, north: Latitude, east: Longitude) -> Bo
 fn points(given: Box, spacing: Spacing) -> Text {
   grid = Grid { spacing }
   inside = List.filled_by(grid.size(), at => grid.point(at)).filter(point => given.contains(point))
-  expect Region { boxes: [given] }.count_points(grid) == inside.size
+  expect Region([given]).count_points(grid) == inside.size
+  expect given.has_grid_point(grid) == not inside.is_empty()
   inside.map(point => "{F64(point.latitude)},{F64(point.longitude)}").join(" ")
 }
 

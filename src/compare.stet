@@ -11,7 +11,7 @@ import ./survey { survey }
 
 const header = "projection,score,mean_angle,max_angle,min_area,max_area,measured,hidden,skipped"
 
-pub fn csv(anchor: Anchor, grid: Grid, region: Region?) -> Text {
+pub fn csv(anchor: Anchor, grid: Grid, region: Region) -> Text {
   summaries = Projection.all.map(projection => summary_of(Study {
     projection,
     anchor,
@@ -33,7 +33,7 @@ spec fn hidden_among(study: Study, count: Int) -> Int {
   if count <= 0 or count > study.grid.size() { return 0 }
   point = study.grid.point(count - 1)
   is_hidden =
-    study.extent().has(point) and study.outcome(point) is :skipped(:far_side | :outside_frame)
+    study.region.has(point) and study.outcome(point) is :skipped(:far_side | :outside_frame)
   hidden_among(study, count - 1) + if is_hidden { 1 } else { 0 }
 }
 
@@ -42,7 +42,7 @@ spec fn tally_among(study: Study, count: Int) -> Tally {
   if count <= 0 or count > study.grid.size() { return Tally {} }
   point = study.grid.point(count - 1)
   var tally = tally_among(study, count - 1)
-  if study.extent().has(point) and study.outcome(point) is :drawn(_, shape) {
+  if study.region.has(point) and study.outcome(point) is :drawn(_, shape) {
     tally.add(shape, weight_of(point))
   }
 
@@ -51,7 +51,7 @@ spec fn tally_among(study: Study, count: Int) -> Tally {
 
 // Only the region's points matter, and not how they're split into boxes or the order of those.
 pub proof fn order_of_boxes_is_ignored(study: Study, region: Region, count: Int) {
-  require every point: Point { study.extent().has(point) == region.has(point) }
+  require every point: Point { study.region.has(point) == region.has(point) }
 
   claim identical(tally_among(study, count), tally_among(Study { ..study, region }, count))
   claim hidden_among(study, count) == hidden_among(Study { ..study, region }, count)
@@ -70,12 +70,11 @@ fn summary_of(study: Study) -> Summary {
   claim result.hidden == hidden_among(study, study.grid.size())
   claim result.hidden + result.skipped == study.skipped_count()
   claim result.measured + result.hidden + result.skipped
-    == study.extent().points_among(study.grid, study.grid.size())
+    == study.region.points_among(study.grid, study.grid.size())
 
   claim identical(result.tally, tally_among(study, study.grid.size()))
 
   aspect = study.aspect()
-  extent = study.extent()
   var tally = Tally {}, measured = 0, hidden = 0, skipped = 0
   for index in 0..study.grid.size() {
     invariant measured == study.drawn_among(index) and hidden == hidden_among(study, index)
@@ -83,7 +82,7 @@ fn summary_of(study: Study) -> Summary {
     invariant identical(tally, tally_among(study, index))
 
     point = study.grid.point(index)
-    if not extent.contains(point) { continue }
+    if not study.region.contains(point) { continue }
     match survey(study.projection, aspect, point) {
       :drawn(_, shape) => {
         measured += 1

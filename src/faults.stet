@@ -2,12 +2,11 @@
 import system
 import ./box { Box }
 import ./grid { Degrees, Grid }
-import ./region { Region }
 
 // Each box is judged as if it were alone.
 pub fn region_fault(boxes: [Box], grid: Grid) -> LogLine? {
   claim (result is none) == every box in boxes {
-    box.south <= box.north and Region { boxes: [box] }.points_among(grid, grid.size()) != 0
+    box.south <= box.north and any index in 0..grid.size() { box.has(grid.point(index)) }
   }
 
   for at, box in boxes {
@@ -21,7 +20,7 @@ pub fn region_fault(boxes: [Box], grid: Grid) -> LogLine? {
 
 fn box_fault(box: Box, grid: Grid) -> LogLine? {
   if box.south > box.north { return "has SOUTH above NORTH" }
-  if Region { boxes: [box] }.count_points(grid) == 0 { return "has no grid point at this spacing" }
+  if not box.has_grid_point(grid) { return "has no grid point at this spacing" }
   none
 }
 

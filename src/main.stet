@@ -7,7 +7,7 @@ import ./compare
 import ./faults { region_fault }
 import ./given { GivenBox, GivenPoint, GivenSpacing, Subject }
 import ./grid { Grid }
-import ./region { Region, whole_earth }
+import ./region { Region, max_boxes }
 import ./report
 import ./study { Study }
 import ./warnings { warnings }
@@ -57,7 +57,7 @@ data Options {
   out: cli.File?,  // save the SVG or the CSV here, instead of printing it
 }
   where pole is none or center is none, "--center can't be used with --pole",
-    region.size <= 12, "--region can't be given more than 12 times"
+    region.size <= max_boxes, "--region can't be given more than 12 times"
 
 Options is cli.Cli {
   subject as "PROJECTION",
@@ -79,7 +79,7 @@ fn main() -> u8 {
   boxes = options.region.map(given => given.box)
   if region_fault(boxes, grid) is some(fault) { return cli.report(cli.invalid("tissot", fault)) }
 
-  region: Region? = if boxes.is_empty() { none } else { Region { boxes } }
+  region = Region(boxes)
   anchor = options.anchor()
   io.save_or_print(options.out?.path(), add => match options.subject.projection {
     some(projection) => report.write(Study { projection, anchor, grid, region }, piece => {
@@ -93,9 +93,7 @@ fn main() -> u8 {
 
   // These come last, since a run that can't save has no ranking to warn of.
   if options.subject.projection is none {
-    for warning in warnings(region else whole_earth, grid, anchor) {
-      Log.line("tissot: warning: {warning}")
-    }
+    for warning in warnings(region, grid, anchor) { Log.line("tissot: warning: {warning}") }
   }
 
   0

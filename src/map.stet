@@ -62,7 +62,7 @@ pub fn Panel.new(study: Study) -> Panel {
 }
 
 fn closeup_of(study: Study, whole_reach: Vec2) -> Closeup? {
-  if study.region is none { return none }
+  if not study.region.is_given { return none }
   var low = vec2(F64.infinity(), F64.infinity()), high = -low
   count = study.each_drawn(drawn => {
     low = low.min(drawn.center)

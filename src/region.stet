@@ -2,10 +2,27 @@
 import ./box { Box }
 import ./grid { Grid, Point }
 
-// The boxes are in the order that they were given, and may overlap.
-pub data Region { boxes: List<Box> }
+pub const max_boxes = 12
 
-pub const whole_earth = Region { boxes: [Box { south: -90, west: -180, north: 90, east: 180 }] }
+// The boxes are in the order that they were given, and may overlap. Without `--region` there's one,
+// round the whole earth.
+//
+// `is_given` tells that from the same box when a user gives it. It matters in two places: only a
+// given region is named in the heading, and only its picture may be enlarged.
+pub type Region { pub readonly boxes: List<Box>, pub readonly is_given: Bool }
+
+const whole_earth = Box { south: -90, west: -180, north: 90, east: 180 }
+
+pub fn Region.new(take given: List<Box>) -> Region {
+  claim result.is_given == not (old given).is_empty()
+  claim if result.is_given { result.boxes == old given }
+  claim if not result.is_given {
+    every point: Point { result.has(point) }
+  }
+
+  if given.is_empty() { return Region { boxes: [whole_earth], is_given: false } }
+  Region { boxes: given, is_given: true }
+}
 
 pub spec fn Region.has(self, point: Point) -> Bool {
   any box in @boxes { box.has(point) }
@@ -13,9 +30,8 @@ pub spec fn Region.has(self, point: Point) -> Bool {
 
 pub fn Region.contains(self, point: Point) -> Bool {
   claim result == @has(point)
-  claim if self == whole_earth { result }
 
-  @boxes.any(box => box.contains(point))
+  @first_box_with(point) < @boxes.size
 }
 
 // A point is listed under the first box that has it. Returns that box's index, or the number of

@@ -93,8 +93,8 @@ pub fn write<E>(study: Study, emit: fn(Html) fails E) {
   panel = Panel(study)
   drawn_count = study.count_drawn()
   proof counts_add_up(study, study.grid.size())
-  skipped_count = study.extent().count_points(study.grid) - drawn_count
-  box_lines = if study.region is some(region) { region_lines(region) } else { [] }
+  skipped_count = study.region.count_points(study.grid) - drawn_count
+  box_lines = region_lines(study.region)
   map_top = heading_height + box_lines.size * box_line_height
   map_bottom = map_top + panel.height + if panel.is_enlarged() { gap_below_frame } else { 0 }
   Page { width, height, key_top, measured, skipped } = Page(map_bottom, drawn_count, skipped_count)
@@ -128,8 +128,9 @@ fn subtitle(study: Study) -> Text {
   "{aspect}, with a grid point every {figures.degrees(spacing)}."
 }
 
-// A line for each box.
+// A line for each box that was given.
 fn region_lines(region: Region) -> List<Text> {
+  if not region.is_given { return [] }
   if region.boxes is [only] { return ["The region is {edges(only)}."] }
   List.filled_by(
     region.boxes.size,

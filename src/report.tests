@@ -2,10 +2,10 @@ import ./grid { Grid, Point, Spacing }
 import ./helpers { Sketch, Step }
 import ./projections { Projection }
 
-fn svg_of(projection: Projection, pole: Point, spacing: Spacing, region: Region? = none) -> Text {
+fn svg_of(projection: Projection, pole: Point, spacing: Spacing, boxes: [Box] = []) -> Text {
   var svg = ""
   write(
-    Study { projection, anchor: :pole(pole), grid: Grid { spacing }, region },
+    Study { projection, anchor: :pole(pole), grid: Grid { spacing }, region: Region(boxes) },
     piece => svg.add("{piece.xml()}\n"),
   )
   svg
@@ -93,14 +93,14 @@ test "the heading names the region" {
     ),
   )
 
-  svg = svg_of(:hammer, north_pole, 30, Region { boxes: [box] })
+  svg = svg_of(:hammer, north_pole, 30, [box])
   expect svg.contains(">The region is {words}.<")
 }
 
 test "the heading has a line for each box, in the order given, even one that adds no point" {
   wide = Box { south: 0, west: -60, north: 30, east: 30 }
   narrow = Box { south: 30, west: 0, north: 30, east: 0 }
-  svg = svg_of(:hammer, north_pole, 30, Region { boxes: [wide, narrow] })
+  svg = svg_of(:hammer, north_pole, 30, [wide, narrow])
   expect svg.contains("""
     <text x="40" y="94" font-size="14">Box 1 of the region is 0° to 30°N, and east from 60°W to 30°E.</text>
     <text x="40" y="114" font-size="14">Box 2 of the region is 30°N to 30°N, and east from 0° to 0°.</text>
@@ -115,7 +115,7 @@ test "a point that boxes share is listed once, under the first of them" {
     Box { south: 30, west: 150, north: 60, east: -150 },
   ]
 
-  svg = svg_of(:hammer, north_pole, 30, Region { boxes })
+  svg = svg_of(:hammer, north_pole, 30, boxes)
   expect rows(svg, "measured").map(row => row[..3].join(" "))
     == ["1 60°N 150°E", "2 60°N 150°W", "3 30°N 150°W", "4 30°N 150°E"]
   expect rows(svg, "skipped").map(row => row[..2].join(" "))
@@ -145,7 +145,7 @@ test "a region's report has the whole report's rows for its own points, box by b
     inside.flat_map(position => all_measured.filter(row => "{row[1]} {row[2]}" == position))
   for at in 0..measured.size { measured[at][0] = "{at + 1}" }
 
-  part = svg_of(projection, pole, 30, Region { boxes })
+  part = svg_of(projection, pole, 30, boxes)
   expect rows(part, "measured") == measured
   expect rows(part, "ellipses").map(row => row.join(" "))
     == measured.map(row => "{row[1]} {row[2]} {row[0]}")

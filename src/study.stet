@@ -3,14 +3,12 @@ import ./aspect { Anchor, Aspect }
 import ./grid { Grid, Point }
 import ./indicatrix { Indicatrix }
 import ./projections { Projection, Vec2 }
-import ./region { Region, whole_earth }
+import ./region { Region }
 import ./survey { Outcome, Reason, survey }
 
-pub data Study { projection: Projection, anchor: Anchor, grid: Grid, region: Region? }
+pub data Study { projection: Projection, anchor: Anchor, grid: Grid, region: Region }
 
 pub fn Study.aspect(self) -> Aspect { @anchor.aspect(@projection.family) }
-
-pub fn Study.extent(self) -> Region { @region else whole_earth }
 
 // `number` counts from 1, and ties an ellipse to its row in the table.
 pub data Drawn { number: Int, point: Point, center: Vec2, indicatrix: Indicatrix }
@@ -23,7 +21,7 @@ pub spec fn Study.outcome(self, point: Point) -> Outcome {
 }
 
 // Whether this is one of the grid points that the user asked about.
-spec fn Study.has(self, point: Point) -> Bool { @grid.has(point) and @extent().has(point) }
+spec fn Study.has(self, point: Point) -> Bool { @grid.has(point) and @region.has(point) }
 
 spec fn Study.draws(self, point: Point) -> Bool { @outcome(point) is :drawn(_, _) }
 
@@ -35,16 +33,16 @@ pub spec fn Study.count_among(self, is_drawn: Bool, boxes: Int, count: Int) -> I
 
   if count <= 0 or count > @grid.size() { return 0 }
   point = @grid.point(count - 1)
-  is_counted = @extent().first_box_with(point) < boxes and @draws(point) == is_drawn
+  is_counted = @region.first_box_with(point) < boxes and @draws(point) == is_drawn
   @count_among(is_drawn, boxes, count - 1) + if is_counted { 1 } else { 0 }
 }
 
 pub spec fn Study.drawn_among(self, count: Int) -> Int {
-  @count_among(true, @extent().boxes.size, count)
+  @count_among(true, @region.boxes.size, count)
 }
 
 pub spec fn Study.skipped_among(self, count: Int) -> Int {
-  @count_among(false, @extent().boxes.size, count)
+  @count_among(false, @region.boxes.size, count)
 }
 
 pub spec fn Study.drawn_count(self) -> Int { @drawn_among(@grid.size()) }
@@ -60,7 +58,7 @@ spec fn Study.rows_before(self, is_drawn: Bool, box: Int, index: Int) -> Int {
 
 // A point's number among the drawn points if it's drawn, and otherwise among the skipped ones.
 spec fn Study.number_of(self, point: Point) -> Int {
-  1 + @rows_before(@draws(point), @extent().first_box_with(point), @grid.index_of(point))
+  1 + @rows_before(@draws(point), @region.first_box_with(point), @grid.index_of(point))
 }
 
 // Whether this is the drawn point that has this number, with its own position and figures.
@@ -92,9 +90,9 @@ pub proof fn each_point_has_its_own_number(study: Study, point: Point, other: Po
 
   grid.no_point_is_missed(study.grid, point)
   grid.no_point_is_missed(study.grid, other)
-  box = study.extent().first_box_with(point)
+  box = study.region.first_box_with(point)
   number_is_in_its_box(study, point, box)
-  counts_grow(study, study.draws(point), box + 1, study.extent().boxes.size, study.grid.size())
+  counts_grow(study, study.draws(point), box + 1, study.region.boxes.size, study.grid.size())
   numbers_go_box_by_box(study, point, other)
   numbers_go_box_by_box(study, other, point)
 }
@@ -109,8 +107,8 @@ pub proof fn numbers_go_box_by_box(study: Study, point: Point, other: Point) {
 
   grid.no_point_is_missed(study.grid, point)
   grid.no_point_is_missed(study.grid, other)
-  box = study.extent().first_box_with(point)
-  other_box = study.extent().first_box_with(other)
+  box = study.region.first_box_with(point)
+  other_box = study.region.first_box_with(other)
   number_is_in_its_box(study, point, box)
   number_is_in_its_box(study, other, other_box)
   first = study.grid.index_of(point)
@@ -123,13 +121,13 @@ pub proof fn numbers_go_box_by_box(study: Study, point: Point, other: Point) {
 }
 
 spec fn Study.comes_before(self, point: Point, other: Point) -> Bool {
-  box = @extent().first_box_with(point)
-  other_box = @extent().first_box_with(other)
+  box = @region.first_box_with(point)
+  other_box = @region.first_box_with(other)
   box < other_box or (box == other_box and @grid.index_of(point) < @grid.index_of(other))
 }
 
 proof fn number_is_in_its_box(study: Study, point: Point, box: Int) {
-  require study.has(point), box == study.extent().first_box_with(point)
+  require study.has(point), box == study.region.first_box_with(point)
 
   claim study.rows_before(study.draws(point), box, 0)
     < study.number_of(point)
@@ -161,7 +159,7 @@ proof fn counts_grow(study: Study, is_drawn: Bool, fewer: Int, more: Int, count:
 
 pub proof fn counts_add_up(study: Study, count: Int) {
   claim study.drawn_among(count) + study.skipped_among(count)
-    == study.extent().points_among(study.grid, count)
+    == study.region.points_among(study.grid, count)
 
   if count > 0 { counts_add_up(study, count - 1) }
 }
@@ -172,16 +170,15 @@ pub fn Study.each_drawn<E>(self, handle: fn(Drawn) fails E) -> Int {
   claim if succeeds { result == @drawn_count() }
 
   aspect = @aspect()
-  extent = @extent()
   var number = 0
-  for box in 0..extent.boxes.size {
+  for box in 0..@region.boxes.size {
     invariant number == @count_among(true, box, @grid.size())
 
     for index in 0..@grid.size() {
       invariant number == @rows_before(true, box, index)
 
       point = @grid.point(index)
-      if extent.first_box_with(point) != box { continue }
+      if @region.first_box_with(point) != box { continue }
       if survey(@projection, aspect, point) is :drawn(center, indicatrix) {
         number += 1
         drawn = Drawn { number, point, center, indicatrix }
@@ -198,16 +195,15 @@ pub fn Study.each_skipped<E>(self, handle: fn(Skipped) fails E) -> Int {
   claim if succeeds { result == @skipped_count() }
 
   aspect = @aspect()
-  extent = @extent()
   var number = 0
-  for box in 0..extent.boxes.size {
+  for box in 0..@region.boxes.size {
     invariant number == @count_among(false, box, @grid.size())
 
     for index in 0..@grid.size() {
       invariant number == @rows_before(false, box, index)
 
       point = @grid.point(index)
-      if extent.first_box_with(point) != box { continue }
+      if @region.first_box_with(point) != box { continue }
       if survey(@projection, aspect, point) is :skipped(reason) {
         number += 1
         skipped = Skipped { number, point, reason }
