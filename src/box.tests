@@ -1,5 +1,6 @@
 import ./grid { Spacing }
 import ./region { Region }
+import ./request { Request }
 
 fn box(south: Latitude, west: Longitude, north: Latitude, east: Longitude) -> Box {
   Box { south, west, north, east }
@@ -8,7 +9,7 @@ fn box(south: Latitude, west: Longitude, north: Latitude, east: Longitude) -> Bo
 fn points(given: Box, spacing: Spacing) -> Text {
   grid = Grid { spacing }
   inside = List.filled_by(grid.size(), at => grid.point(at)).filter(point => given.contains(point))
-  expect Region([given]).count_points(grid) == inside.size
+  expect Request { anchor: :unset, grid, region: Region([given]) }.count_points() == inside.size
   expect given.has_grid_point(grid) == not inside.is_empty()
   inside.map(point => "{F64(point.latitude)},{F64(point.longitude)}").join(" ")
 }

@@ -1,24 +1,19 @@
 // Sums up each projection's distortion over the same points, and ranks the projections as CSV.
 import extra/space { direction_from_degrees }
-import ./aspect { Anchor }
 import ./figures { Angle, Thousandths }
-import ./grid { Grid, Point }
+import ./grid { Point }
 import ./indicatrix { Indicatrix }
 import ./projections { Projection }
 import ./region { Region }
+import ./request { Request }
 import ./study { Study }
 import ./survey { survey }
 
 const header = "projection,score,mean_angle,max_angle,min_area,max_area,measured,hidden,skipped"
 
-pub fn csv(anchor: Anchor, grid: Grid, region: Region) -> Text {
-  summaries = Projection.all.map(projection => summary_of(Study {
-    projection,
-    anchor,
-    grid,
-    region: copy region,
-  }))
-
+pub fn csv(request: Request) -> Text {
+  summaries =
+    Projection.all.map(projection => summary_of(Study { projection, request: copy request }))
   var text = "{header}\n"
   for summary in summaries.sorted_by(unranked => unranked.rank()) { text.add("{summary.line()}\n") }
   text
@@ -30,33 +25,37 @@ type Summary { projection: Projection, measured: Int, hidden: Int, skipped: Int,
 // Counts the points that the report lists as beyond the horizon or outside the map's frame, among
 // the grid's first `count`.
 spec fn hidden_among(study: Study, count: Int) -> Int {
-  if count <= 0 or count > study.grid.size() { return 0 }
-  point = study.grid.point(count - 1)
+  if count <= 0 or count > study.request.grid.size() { return 0 }
+  point = study.request.grid.point(count - 1)
   is_hidden =
-    study.region.has(point) and study.outcome(point) is :skipped(:far_side | :outside_frame)
+    study.request.region.has(point) and study.outcome(point) is :skipped(:far_side | :outside_frame)
   hidden_among(study, count - 1) + if is_hidden { 1 } else { 0 }
 }
 
 // Takes in the region's measured points among the grid's first `count`, in the grid's order.
 spec fn tally_among(study: Study, count: Int) -> Tally {
-  if count <= 0 or count > study.grid.size() { return Tally {} }
-  point = study.grid.point(count - 1)
+  if count <= 0 or count > study.request.grid.size() { return Tally {} }
+  point = study.request.grid.point(count - 1)
   var tally = tally_among(study, count - 1)
-  if study.region.has(point) and study.outcome(point) is :drawn(_, shape) {
+  if study.request.region.has(point) and study.outcome(point) is :drawn(_, shape) {
     tally.add(shape, weight_of(point))
   }
 
   tally
 }
 
+spec fn with_region(study: Study, region: Region) -> Study {
+  Study { ..study, request: Request { ..study.request, region } }
+}
+
 // Only the region's points matter, and not how they're split into boxes or the order of those.
 pub proof fn order_of_boxes_is_ignored(study: Study, region: Region, count: Int) {
-  require every point: Point { study.region.has(point) == region.has(point) }
+  require every point: Point { study.request.region.has(point) == region.has(point) }
 
-  claim identical(tally_among(study, count), tally_among(Study { ..study, region }, count))
-  claim hidden_among(study, count) == hidden_among(Study { ..study, region }, count)
-  claim study.drawn_among(count) == Study { ..study, region }.drawn_among(count)
-  claim study.skipped_among(count) == Study { ..study, region }.skipped_among(count)
+  claim identical(tally_among(study, count), tally_among(with_region(study, region), count))
+  claim hidden_among(study, count) == hidden_among(with_region(study, region), count)
+  claim study.drawn_among(count) == with_region(study, region).drawn_among(count)
+  claim study.skipped_among(count) == with_region(study, region).skipped_among(count)
 
   if count > 0 { order_of_boxes_is_ignored(study, region, count - 1) }
 }
@@ -67,22 +66,21 @@ pub proof fn order_of_boxes_is_ignored(study: Study, region: Region, count: Int)
 fn summary_of(study: Study) -> Summary {
   // The counts are those of the projection's own report, and add up to the region's grid points.
   claim result.projection == study.projection and result.measured == study.drawn_count()
-  claim result.hidden == hidden_among(study, study.grid.size())
+  claim result.hidden == hidden_among(study, study.request.grid.size())
   claim result.hidden + result.skipped == study.skipped_count()
-  claim result.measured + result.hidden + result.skipped
-    == study.region.points_among(study.grid, study.grid.size())
+  claim result.measured + result.hidden + result.skipped == study.request.point_count()
 
-  claim identical(result.tally, tally_among(study, study.grid.size()))
+  claim identical(result.tally, tally_among(study, study.request.grid.size()))
 
   aspect = study.aspect()
   var tally = Tally {}, measured = 0, hidden = 0, skipped = 0
-  for index in 0..study.grid.size() {
+  for index in 0..study.request.grid.size() {
     invariant measured == study.drawn_among(index) and hidden == hidden_among(study, index)
     invariant hidden + skipped == study.skipped_among(index)
     invariant identical(tally, tally_among(study, index))
 
-    point = study.grid.point(index)
-    if not study.region.contains(point) { continue }
+    point = study.request.grid.point(index)
+    if not study.request.region.contains(point) { continue }
     match survey(study.projection, aspect, point) {
       :drawn(_, shape) => {
         measured += 1

@@ -2,15 +2,18 @@
 import system
 import ./box { Box }
 import ./grid { Degrees, Grid }
+import ./request { Request }
 
 // Each box is judged as if it were alone.
-pub fn region_fault(boxes: [Box], grid: Grid) -> LogLine? {
-  claim (result is none) == every box in boxes {
-    box.south <= box.north and any index in 0..grid.size() { box.has(grid.point(index)) }
+pub fn region_fault(request: Request) -> LogLine? {
+  claim (result is none) == every box in request.region.boxes {
+    box.south <= box.north
+      and any index in 0..request.grid.size() { box.has(request.grid.point(index)) }
   }
 
+  boxes = request.region.boxes
   for at, box in boxes {
-    fault = box_fault(box, grid) else continue
+    fault = box_fault(box, request.grid) else continue
     if boxes.size == 1 { return "--region {fault}" }
     return "--region box {at + 1} of {boxes.size} ({as_given(box)}) {fault}"
   }

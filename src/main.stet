@@ -9,6 +9,7 @@ import ./given { GivenBox, GivenPoint, GivenSpacing, Subject }
 import ./grid { Grid }
 import ./region { Region, max_boxes }
 import ./report
+import ./request { Request }
 import ./study { Study }
 import ./warnings { warnings }
 
@@ -68,6 +69,14 @@ Options is cli.Cli {
   out as "-o --out FILE"
 }
 
+fn Options.request(self) -> Request {
+  Request {
+    anchor: @anchor(),
+    grid: @spacing.grid,
+    region: Region(@region.map(given => given.box)),
+  }
+}
+
 fn Options.anchor(self) -> Anchor {
   if @center is some(center) { return :center(center.point) }
   if @pole is some(pole) { :pole(pole.point) } else { :unset }
@@ -75,25 +84,22 @@ fn Options.anchor(self) -> Anchor {
 
 fn main() -> u8 {
   options = cli.read<Options>("tissot", reject_repeats: true) catch e { return cli.report(e) }
-  grid = options.spacing.grid
-  boxes = options.region.map(given => given.box)
-  if region_fault(boxes, grid) is some(fault) { return cli.report(cli.invalid("tissot", fault)) }
+  request = options.request()
+  if region_fault(request) is some(fault) { return cli.report(cli.invalid("tissot", fault)) }
 
-  region = Region(boxes)
-  anchor = options.anchor()
   io.save_or_print(options.out?.path(), add => match options.subject.projection {
-    some(projection) => report.write(Study { projection, anchor, grid, region }, piece => {
+    some(projection) => report.write(Study { projection, request }, piece => {
       add(piece.xml())
       add("\n")
     })
-    none => add(compare.csv(anchor, grid, region))
+    none => add(compare.csv(request))
   }) catch e {
     return io.report(1, "tissot: {e}")
   }
 
   // These come last, since a run that can't save has no ranking to warn of.
   if options.subject.projection is none {
-    for warning in warnings(region, grid, anchor) { Log.line("tissot: warning: {warning}") }
+    for warning in warnings(request) { Log.line("tissot: warning: {warning}") }
   }
 
   0

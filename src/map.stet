@@ -56,13 +56,13 @@ pub fn Panel.new(study: Study) -> Panel {
   height = 2 * (half_height + padding)
   closeup = closeup_of(study, vec2(F64(width), F64(height)) / (2.0 * whole_scale))
   pixels_per_unit = whole_scale * (closeup?.enlargement else 1.0)
-  arc = min(F64(study.grid.step()), widest_spacing) * radius_share
+  arc = min(F64(study.request.grid.step()), widest_spacing) * radius_share
   radius = min(arc.to_radians() * pixels_per_unit, max_radius)
   Panel { height, radius, pixels_per_unit, closeup }
 }
 
 fn closeup_of(study: Study, whole_reach: Vec2) -> Closeup? {
-  if not study.region.is_given { return none }
+  if not study.request.region.is_given { return none }
   var low = vec2(F64.infinity(), F64.infinity()), high = -low
   count = study.each_drawn(drawn => {
     low = low.min(drawn.center)
@@ -94,7 +94,7 @@ pub fn Panel.draw<E>(self, study: Study, top: Int, emit: fn(Html) fails E) {
     }
   )
   graticule =
-    lines.graticule(study.projection, study.aspect(), study.grid.step(), longest, @closeup)
+    lines.graticule(study.projection, study.aspect(), study.request.grid.step(), longest, @closeup)
   emit(
     if @is_enlarged() {
       "<svg id=\"map\" y=\"{top}\" width=\"{width}\" height=\"{@height}\" x=\"{frame_indent}\">"

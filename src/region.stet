@@ -1,6 +1,6 @@
 // The part of the earth that a report covers.
 import ./box { Box }
-import ./grid { Grid, Point }
+import ./grid { Point }
 
 pub const max_boxes = 12
 
@@ -42,21 +42,4 @@ pub fn Region.first_box_with(self, point: Point) -> Int {
   claim every earlier in 0..result { not @boxes[earlier].has(point) }
 
   @boxes.find_where(box => box.contains(point)) else @boxes.size
-}
-
-// Counts the region's points among the grid's first `count`.
-pub spec fn Region.points_among(self, grid: Grid, count: Int) -> Int {
-  if count <= 0 or count > grid.size() { return 0 }
-  @points_among(grid, count - 1) + if @has(grid.point(count - 1)) { 1 } else { 0 }
-}
-
-pub fn Region.count_points(self, grid: Grid) -> Int {
-  claim result == @points_among(grid, grid.size())
-
-  var count = 0
-  for index in 0..grid.size() {
-    if @contains(grid.point(index)) { count += 1 }
-  }
-
-  count
 }

@@ -92,9 +92,9 @@ pub fn write<E>(study: Study, emit: fn(Html) fails E) {
 
   panel = Panel(study)
   drawn_count = study.count_drawn()
-  proof counts_add_up(study, study.grid.size())
-  skipped_count = study.region.count_points(study.grid) - drawn_count
-  box_lines = region_lines(study.region)
+  proof counts_add_up(study, study.request.grid.size())
+  skipped_count = study.request.count_points() - drawn_count
+  box_lines = region_lines(study.request.region)
   map_top = heading_height + box_lines.size * box_line_height
   map_bottom = map_top + panel.height + if panel.is_enlarged() { gap_below_frame } else { 0 }
   Page { width, height, key_top, measured, skipped } = Page(map_bottom, drawn_count, skipped_count)
@@ -117,14 +117,14 @@ pub fn write<E>(study: Study, emit: fn(Html) fails E) {
 }
 
 fn subtitle(study: Study) -> Text {
-  point = study.anchor.point()
-  aspect = match (study.anchor, study.projection.family) {
+  point = study.request.anchor.point()
+  aspect = match (study.request.anchor, study.projection.family) {
     (:center(_), _) | (_, :azimuthal) => "Centered on {figures.position(point)}"
     (_, :world) if point == north_pole => "Normal aspect"
     (_, :world) => "The map's pole is at {figures.position(point)}"
   }
 
-  spacing = study.grid.spacing else return "{aspect}, with a single grid point."
+  spacing = study.request.grid.spacing else return "{aspect}, with a single grid point."
   "{aspect}, with a grid point every {figures.degrees(spacing)}."
 }
 

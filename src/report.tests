@@ -1,13 +1,12 @@
 import ./grid { Grid, Point, Spacing }
 import ./helpers { Sketch, Step }
 import ./projections { Projection }
+import ./request { Request }
 
 fn svg_of(projection: Projection, pole: Point, spacing: Spacing, boxes: [Box] = []) -> Text {
+  request = Request { anchor: :pole(pole), grid: Grid { spacing }, region: Region(boxes) }
   var svg = ""
-  write(
-    Study { projection, anchor: :pole(pole), grid: Grid { spacing }, region: Region(boxes) },
-    piece => svg.add("{piece.xml()}\n"),
-  )
+  write(Study { projection, request }, piece => svg.add("{piece.xml()}\n"))
   svg
 }
 

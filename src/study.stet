@@ -1,14 +1,14 @@
-// What the user asked for, and what becomes of each of its grid points.
-import ./aspect { Anchor, Aspect }
-import ./grid { Grid, Point }
+// What becomes of each of a request's points on one projection.
+import ./aspect { Aspect }
+import ./grid { Point }
 import ./indicatrix { Indicatrix }
 import ./projections { Projection, Vec2 }
-import ./region { Region }
+import ./request { Request }
 import ./survey { Outcome, Reason, survey }
 
-pub data Study { projection: Projection, anchor: Anchor, grid: Grid, region: Region }
+pub data Study { projection: Projection, request: Request }
 
-pub fn Study.aspect(self) -> Aspect { @anchor.aspect(@projection.family) }
+pub fn Study.aspect(self) -> Aspect { @request.anchor.aspect(@projection.family) }
 
 // `number` counts from 1, and ties an ellipse to its row in the table.
 pub data Drawn { number: Int, point: Point, center: Vec2, indicatrix: Indicatrix }
@@ -20,9 +20,6 @@ pub spec fn Study.outcome(self, point: Point) -> Outcome {
   survey(@projection, @aspect(), point)
 }
 
-// Whether this is one of the grid points that the user asked about.
-spec fn Study.has(self, point: Point) -> Bool { @grid.has(point) and @region.has(point) }
-
 spec fn Study.draws(self, point: Point) -> Bool { @outcome(point) is :drawn(_, _) }
 
 // Counts the points that have an ellipse, or those that have none, among the grid's first `count`
@@ -31,46 +28,50 @@ pub spec fn Study.count_among(self, is_drawn: Bool, boxes: Int, count: Int) -> I
   claim result >= 0
   claim if boxes == 0 { result == 0 }
 
-  if count <= 0 or count > @grid.size() { return 0 }
-  point = @grid.point(count - 1)
-  is_counted = @region.first_box_with(point) < boxes and @draws(point) == is_drawn
+  if count <= 0 or count > @request.grid.size() { return 0 }
+  point = @request.grid.point(count - 1)
+  is_counted = @request.region.first_box_with(point) < boxes and @draws(point) == is_drawn
   @count_among(is_drawn, boxes, count - 1) + if is_counted { 1 } else { 0 }
 }
 
 pub spec fn Study.drawn_among(self, count: Int) -> Int {
-  @count_among(true, @region.boxes.size, count)
+  @count_among(true, @request.region.boxes.size, count)
 }
 
 pub spec fn Study.skipped_among(self, count: Int) -> Int {
-  @count_among(false, @region.boxes.size, count)
+  @count_among(false, @request.region.boxes.size, count)
 }
 
-pub spec fn Study.drawn_count(self) -> Int { @drawn_among(@grid.size()) }
+pub spec fn Study.drawn_count(self) -> Int { @drawn_among(@request.grid.size()) }
 
-pub spec fn Study.skipped_count(self) -> Int { @skipped_among(@grid.size()) }
+pub spec fn Study.skipped_count(self) -> Int { @skipped_among(@request.grid.size()) }
 
 // Counts the rows for the boxes before `box`, and for its own points that come before the grid's
 // point at `index`.
 spec fn Study.rows_before(self, is_drawn: Bool, box: Int, index: Int) -> Int {
   own = @count_among(is_drawn, box + 1, index) - @count_among(is_drawn, box, index)
-  @count_among(is_drawn, box, @grid.size()) + own
+  @count_among(is_drawn, box, @request.grid.size()) + own
 }
 
 // A point's number among the drawn points if it's drawn, and otherwise among the skipped ones.
 spec fn Study.number_of(self, point: Point) -> Int {
-  1 + @rows_before(@draws(point), @region.first_box_with(point), @grid.index_of(point))
+  1 + @rows_before(
+    @draws(point),
+    @request.region.first_box_with(point),
+    @request.grid.index_of(point),
+  )
 }
 
 // Whether this is the drawn point that has this number, with its own position and figures.
 pub spec fn Study.is_nth_drawn(self, drawn: Drawn, number: Int) -> Bool {
-  @has(drawn.point)
+  @request.has(drawn.point)
     and identical(@outcome(drawn.point), :drawn(drawn.center, drawn.indicatrix))
     and @number_of(drawn.point) == number
     and drawn.number == number
 }
 
 pub spec fn Study.is_nth_skipped(self, skipped: Skipped, number: Int) -> Bool {
-  @has(skipped.point)
+  @request.has(skipped.point)
     and identical(@outcome(skipped.point), :skipped(skipped.reason))
     and @number_of(skipped.point) == number
     and skipped.number == number
@@ -79,7 +80,7 @@ pub spec fn Study.is_nth_skipped(self, skipped: Skipped, number: Int) -> Bool {
 // So to write the drawn points and the skipped ones, each from 1 up to their count, is to write
 // each of the region's grid points exactly once.
 pub proof fn each_point_has_its_own_number(study: Study, point: Point, other: Point) {
-  require study.has(point), study.has(other)
+  require study.request.has(point), study.request.has(other)
 
   claim 1
     <= study.number_of(point)
@@ -88,61 +89,68 @@ pub proof fn each_point_has_its_own_number(study: Study, point: Point, other: Po
     study.number_of(point) != study.number_of(other)
   }
 
-  grid.no_point_is_missed(study.grid, point)
-  grid.no_point_is_missed(study.grid, other)
-  box = study.region.first_box_with(point)
+  grid.no_point_is_missed(study.request.grid, point)
+  grid.no_point_is_missed(study.request.grid, other)
+  box = study.request.region.first_box_with(point)
   number_is_in_its_box(study, point, box)
-  counts_grow(study, study.draws(point), box + 1, study.region.boxes.size, study.grid.size())
+  counts_grow(
+    study,
+    study.draws(point),
+    box + 1,
+    study.request.region.boxes.size,
+    study.request.grid.size(),
+  )
   numbers_go_box_by_box(study, point, other)
   numbers_go_box_by_box(study, other, point)
 }
 
 // Both tables go box by box in the order given, and within a box in the grid's order.
 pub proof fn numbers_go_box_by_box(study: Study, point: Point, other: Point) {
-  require study.has(point), study.has(other)
+  require study.request.has(point), study.request.has(other)
 
   claim if study.draws(point) == study.draws(other) and study.comes_before(point, other) {
     study.number_of(point) < study.number_of(other)
   }
 
-  grid.no_point_is_missed(study.grid, point)
-  grid.no_point_is_missed(study.grid, other)
-  box = study.region.first_box_with(point)
-  other_box = study.region.first_box_with(other)
+  grid.no_point_is_missed(study.request.grid, point)
+  grid.no_point_is_missed(study.request.grid, other)
+  box = study.request.region.first_box_with(point)
+  other_box = study.request.region.first_box_with(other)
   number_is_in_its_box(study, point, box)
   number_is_in_its_box(study, other, other_box)
-  first = study.grid.index_of(point)
-  second = study.grid.index_of(other)
+  first = study.request.grid.index_of(point)
+  second = study.request.grid.index_of(other)
   if box < other_box {
-    counts_grow(study, study.draws(point), box + 1, other_box, study.grid.size())
+    counts_grow(study, study.draws(point), box + 1, other_box, study.request.grid.size())
   }
 
   if first < second { rows_grow(study, study.draws(point), box, first + 1, second) }
 }
 
 spec fn Study.comes_before(self, point: Point, other: Point) -> Bool {
-  box = @region.first_box_with(point)
-  other_box = @region.first_box_with(other)
-  box < other_box or (box == other_box and @grid.index_of(point) < @grid.index_of(other))
+  box = @request.region.first_box_with(point)
+  other_box = @request.region.first_box_with(other)
+  box < other_box
+    or (box == other_box and @request.grid.index_of(point) < @request.grid.index_of(other))
 }
 
 proof fn number_is_in_its_box(study: Study, point: Point, box: Int) {
-  require study.has(point), box == study.region.first_box_with(point)
+  require study.request.has(point), box == study.request.region.first_box_with(point)
 
   claim study.rows_before(study.draws(point), box, 0)
     < study.number_of(point)
     <= study.rows_before(study.draws(point), box + 1, 0)
 
-  grid.no_point_is_missed(study.grid, point)
-  index = study.grid.index_of(point)
+  grid.no_point_is_missed(study.request.grid, point)
+  index = study.request.grid.index_of(point)
 
   // The box's rows start no later than this point's, and end no sooner.
   rows_grow(study, study.draws(point), box, 0, index)
-  rows_grow(study, study.draws(point), box, index + 1, study.grid.size())
+  rows_grow(study, study.draws(point), box, index + 1, study.request.grid.size())
 }
 
 proof fn rows_grow(study: Study, is_drawn: Bool, box: Int, from: Int, to: Int) {
-  require 0 <= from <= to <= study.grid.size()
+  require 0 <= from <= to <= study.request.grid.size()
 
   claim study.rows_before(is_drawn, box, from) <= study.rows_before(is_drawn, box, to)
 
@@ -158,8 +166,7 @@ proof fn counts_grow(study: Study, is_drawn: Bool, fewer: Int, more: Int, count:
 }
 
 pub proof fn counts_add_up(study: Study, count: Int) {
-  claim study.drawn_among(count) + study.skipped_among(count)
-    == study.region.points_among(study.grid, count)
+  claim study.drawn_among(count) + study.skipped_among(count) == study.request.points_among(count)
 
   if count > 0 { counts_add_up(study, count - 1) }
 }
@@ -171,14 +178,14 @@ pub fn Study.each_drawn<E>(self, handle: fn(Drawn) fails E) -> Int {
 
   aspect = @aspect()
   var number = 0
-  for box in 0..@region.boxes.size {
-    invariant number == @count_among(true, box, @grid.size())
+  for box in 0..@request.region.boxes.size {
+    invariant number == @count_among(true, box, @request.grid.size())
 
-    for index in 0..@grid.size() {
+    for index in 0..@request.grid.size() {
       invariant number == @rows_before(true, box, index)
 
-      point = @grid.point(index)
-      if @region.first_box_with(point) != box { continue }
+      point = @request.grid.point(index)
+      if @request.region.first_box_with(point) != box { continue }
       if survey(@projection, aspect, point) is :drawn(center, indicatrix) {
         number += 1
         drawn = Drawn { number, point, center, indicatrix }
@@ -196,14 +203,14 @@ pub fn Study.each_skipped<E>(self, handle: fn(Skipped) fails E) -> Int {
 
   aspect = @aspect()
   var number = 0
-  for box in 0..@region.boxes.size {
-    invariant number == @count_among(false, box, @grid.size())
+  for box in 0..@request.region.boxes.size {
+    invariant number == @count_among(false, box, @request.grid.size())
 
-    for index in 0..@grid.size() {
+    for index in 0..@request.grid.size() {
       invariant number == @rows_before(false, box, index)
 
-      point = @grid.point(index)
-      if @region.first_box_with(point) != box { continue }
+      point = @request.grid.point(index)
+      if @request.region.first_box_with(point) != box { continue }
       if survey(@projection, aspect, point) is :skipped(reason) {
         number += 1
         skipped = Skipped { number, point, reason }

@@ -1,8 +1,6 @@
 // What can make a comparison's ranking bad advice, though all of its figures are right.
 import system
-import ./aspect { Anchor }
-import ./grid { Grid }
-import ./region { Region }
+import ./request { Request }
 
 const enough_points = 30
 
@@ -20,18 +18,20 @@ pub Warning is Shown {
   }
 }
 
-pub fn warnings(region: Region, grid: Grid, anchor: Anchor) -> List<Warning> {
+pub fn warnings(request: Request) -> List<Warning> {
   claim every count: Int {
-    result.has(:few_points(count))
-      == (count == region.points_among(grid, grid.size()) and count < 30)
+    result.has(:few_points(count)) == (count == request.point_count() and count < 30)
   }
 
   claim result.has(:cut_in_two)
-    == (anchor is :unset and any box in region.boxes { box.is_cut_at_180() })
+    == (request.anchor is :unset and any box in request.region.boxes { box.is_cut_at_180() })
 
   var found = List<Warning>()
-  count = region.count_points(grid)
+  count = request.count_points()
   if count < enough_points { found.push(:few_points(count)) }
-  if anchor is :unset and region.boxes.any(box => box.runs_across_180()) { found.push(:cut_in_two) }
+  if request.anchor is :unset and request.region.boxes.any(box => box.runs_across_180()) {
+    found.push(:cut_in_two)
+  }
+
   found
 }
