@@ -54,8 +54,9 @@ pub proof fn order_of_boxes_is_ignored(study: Study, region: Region, count: Int)
 
   claim identical(tally_among(study, count), tally_among(with_region(study, region), count))
   claim hidden_among(study, count) == hidden_among(with_region(study, region), count)
-  claim study.drawn_among(count) == with_region(study, region).drawn_among(count)
-  claim study.skipped_among(count) == with_region(study, region).skipped_among(count)
+  claim study.total_among(:drawn, count) == with_region(study, region).total_among(:drawn, count)
+  claim study.total_among(:skipped, count)
+    == with_region(study, region).total_among(:skipped, count)
 
   if count > 0 { order_of_boxes_is_ignored(study, region, count - 1) }
 }
@@ -65,9 +66,9 @@ pub proof fn order_of_boxes_is_ignored(study: Study, region: Region, count: Int)
 // rounded.
 fn summary_of(study: Study) -> Summary {
   // The counts are those of the projection's own report, and add up to the region's grid points.
-  claim result.projection == study.projection and result.measured == study.drawn_count()
+  claim result.projection == study.projection and result.measured == study.total(:drawn)
   claim result.hidden == hidden_among(study, study.request.grid.size())
-  claim result.hidden + result.skipped == study.skipped_count()
+  claim result.hidden + result.skipped == study.total(:skipped)
   claim result.measured + result.hidden + result.skipped == study.request.point_count()
 
   claim identical(result.tally, tally_among(study, study.request.grid.size()))
@@ -75,8 +76,8 @@ fn summary_of(study: Study) -> Summary {
   aspect = study.aspect()
   var tally = Tally {}, measured = 0, hidden = 0, skipped = 0
   for index in 0..study.request.grid.size() {
-    invariant measured == study.drawn_among(index) and hidden == hidden_among(study, index)
-    invariant hidden + skipped == study.skipped_among(index)
+    invariant measured == study.total_among(:drawn, index) and hidden == hidden_among(study, index)
+    invariant hidden + skipped == study.total_among(:skipped, index)
     invariant identical(tally, tally_among(study, index))
 
     point = study.request.grid.point(index)

@@ -83,7 +83,7 @@ pub fn Panel.draw<E>(self, study: Study, top: Int, emit: fn(Html) fails E) {
     study.is_nth_drawn(drawn, write_ellipse.calls.size + 1)
   }
 
-  claim if succeeds { write_ellipse.calls.size == study.drawn_count() }
+  claim if succeeds { write_ellipse.calls.size == study.total(:drawn) }
 
   longest = longest_straight / @pixels_per_unit
   border = @path(

@@ -85,9 +85,9 @@ pub fn write<E>(study: Study, emit: fn(Html) fails E) {
   }
 
   claim if succeeds {
-    map.write_ellipse.calls.size == study.drawn_count()
-      and tables.write_measured_row.calls.size == study.drawn_count()
-      and tables.write_skipped_row.calls.size == study.skipped_count()
+    map.write_ellipse.calls.size == study.total(:drawn)
+      and tables.write_measured_row.calls.size == study.total(:drawn)
+      and tables.write_skipped_row.calls.size == study.total(:skipped)
   }
 
   panel = Panel(study)

@@ -126,13 +126,13 @@ pub proof fn no_rows_overlap(layout: Layout, first: Int, second: Int) {
 }
 
 pub fn write_measured<E>(study: Study, layout: Layout, emit: fn(Html) fails E) {
-  proved require layout.row_count == study.drawn_count()
+  proved require layout.row_count == study.total(:drawn)
 
   claim before write_measured_row(drawn, _, _) {
     study.is_nth_drawn(drawn, write_measured_row.calls.size + 1)
   }
 
-  claim if succeeds { write_measured_row.calls.size == study.drawn_count() }
+  claim if succeeds { write_measured_row.calls.size == study.total(:drawn) }
 
   emit(
     layout.heading(
@@ -160,13 +160,13 @@ fn write_measured_row<E>(drawn: Drawn, layout: Layout, emit: fn(Html) fails E) {
 }
 
 pub fn write_skipped<E>(study: Study, layout: Layout, emit: fn(Html) fails E) {
-  proved require layout.row_count == study.skipped_count()
+  proved require layout.row_count == study.total(:skipped)
 
   claim before write_skipped_row(skipped, _, _) {
     study.is_nth_skipped(skipped, write_skipped_row.calls.size + 1)
   }
 
-  claim if succeeds { write_skipped_row.calls.size == study.skipped_count() }
+  claim if succeeds { write_skipped_row.calls.size == study.total(:skipped) }
 
   emit(layout.heading("{layout.row_count.with_noun("point", "points")} skipped", skipped_columns))
   emit("<g id=\"skipped\" font-size=\"11\">")
