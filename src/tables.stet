@@ -125,6 +125,9 @@ pub proof fn no_rows_overlap(layout: Layout, first: Int, second: Int) {
   claim layout.row_area(first).is_apart_from(layout.row_area(second))
 }
 
+// The claims here and on `report.write` number a table's rows by counting the calls of its row's
+// function. So each table needs its own pair of functions. With one pair for both, the calls would
+// have to be counted by argument, and that proof runs past the prover's limit.
 pub fn write_measured<E>(study: Study, layout: Layout, emit: fn(Html) fails E) {
   proved require layout.row_count == study.total(:drawn)
 
@@ -134,13 +137,7 @@ pub fn write_measured<E>(study: Study, layout: Layout, emit: fn(Html) fails E) {
 
   claim if succeeds { write_measured_row.calls.size == study.total(:drawn) }
 
-  emit(
-    layout.heading(
-      "Distortion at {layout.row_count.with_noun("point", "points")}",
-      measured_columns,
-    )
-  )
-  emit("<g id=\"measured\" font-size=\"11\">")
+  emit(layout.opening("measured", "Distortion at {layout.points()}", measured_columns))
   count = study.each_drawn(drawn => write_measured_row(drawn, layout, emit))
   prove write_measured_row.calls.size == count
   emit("</g>")
@@ -168,8 +165,7 @@ pub fn write_skipped<E>(study: Study, layout: Layout, emit: fn(Html) fails E) {
 
   claim if succeeds { write_skipped_row.calls.size == study.total(:skipped) }
 
-  emit(layout.heading("{layout.row_count.with_noun("point", "points")} skipped", skipped_columns))
-  emit("<g id=\"skipped\" font-size=\"11\">")
+  emit(layout.opening("skipped", "{layout.points()} skipped", skipped_columns))
   count = study.each_skipped(skipped => write_skipped_row(skipped, layout, emit))
   prove write_skipped_row.calls.size == count
   emit("</g>")
@@ -181,6 +177,13 @@ fn write_skipped_row<E>(skipped: Skipped, layout: Layout, emit: fn(Html) fails E
     figures.longitude(skipped.point),
     skipped.reason.explanation,
   ]))
+}
+
+fn Layout.points(self) -> Text { @row_count.with_noun("point", "points") }
+
+// The heading, and the start of the group that holds the rows.
+fn Layout.opening(self, id: Literal, title: Str, columns: [Column]) -> Html {
+  "{@heading(title, columns)}\n<g id=\"{id}\" font-size=\"11\">"
 }
 
 // The title, and the column headers over each block.
