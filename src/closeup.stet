@@ -1,9 +1,19 @@
-// Chooses the part of the map that a region's picture shows.
+// Chooses the part of the map that the picture shows.
 import ./projections { Vec2 }
 
 // The ellipses' centers span this share of the picture's width or of its height.
 const wanted_share = 2.0 / 3.0
 const max_enlargement = 100.0
+
+pub type View = whole | enlarged(Closeup)
+
+pub fn View.enlargement(self) -> F64 {
+  if self is :enlarged(closeup) { closeup.enlargement } else { 1.0 }
+}
+
+pub fn View.middle(self) -> Vec2 {
+  if self is :enlarged(closeup) { closeup.middle } else { Vec2.zero() }
+}
 
 // The picture's middle, and how far it reaches from there each way, in the projection's own units.
 pub data Closeup { middle: Vec2, reach: Vec2, enlargement: F64 }

@@ -1,6 +1,6 @@
 // The lines of the map, as runs of positions in the projection's own units.
 import ./aspect { Aspect, FineDegrees, fine }
-import ./closeup { Closeup }
+import ./closeup { View }
 import ./grid { Degrees, Spacing }
 import ./projections { Place, Projection, Vec2 }
 
@@ -75,18 +75,18 @@ const least_line_spacing = 10.0
 const stray_share = 0.01
 
 // Returns the earth's meridians and parallels, broken wherever they leave the map or cross a cut.
-// No straight piece is longer than `longest`. With a closeup, what's well outside it is left out.
+// No straight piece is longer than `longest`. What's well outside an enlarged view is left out.
 pub fn graticule(
   projection: Projection,
   aspect: Aspect,
   spacing: Spacing,
   longest: F64,
-  closeup: Closeup? = none,
+  view: View = :whole,
 ) -> List<Line> {
-  least_gap = Degrees.from_float(least_line_spacing / (closeup?.enlargement else 1.0), :up)
+  least_gap = Degrees.from_float(least_line_spacing / view.enlargement(), :up)
     else panic("no picture is reduced")
   gap = spacing * least_gap.units.ceil_div(spacing.units)
-  var tracer = Tracer { projection, aspect, longest, closeup }
+  var tracer = Tracer { projection, aspect, longest, view }
   last = Degrees(180).units / gap.units
   for step in -last..=last {
     angle = gap * step
@@ -106,7 +106,7 @@ type Tracer {
   projection: Projection,
   aspect: Aspect,
   longest: F64,
-  closeup: Closeup? = none,
+  view: View = :whole,
   lines: List<Line> = [],
 }
 
@@ -152,13 +152,13 @@ fn Tracer.join(edit self, course: Course, from: Stop, to: Stop) {
 // Beside an edge where the scale has no bound, the gaps that are left reach in from the border by
 // this step times the square of the enlargement.
 fn Tracer.finest_step(self) -> FineDegrees {
-  if @closeup is none { 0.000001 } else { 0.0000000001 }
+  if @view is :whole { 0.000001 } else { 0.0000000001 }
 }
 
 // A stretch with both ends off the map may dip into it, by a depth that goes with the square of its
 // length. On a whole map, the border hides what 2° can do.
 fn Tracer.is_too_short_to_show(self, from: Stop, to: Stop) -> Bool {
-  F64(to.along - from.along).powi(2) * (@closeup?.enlargement else 1.0) <= 4.0
+  F64(to.along - from.along).powi(2) * @view.enlargement() <= 4.0
 }
 
 // Being short isn't enough, since a line can turn a sharp corner beside a map's pole.
@@ -171,7 +171,7 @@ fn stray(start: Vec2, halfway: Vec2, end: Vec2) -> F64 { (halfway - (start + end
 // A stretch that the whole map would draw straight keeps to within a few strays of its piece, so it
 // can't come into the picture from farther away than that.
 fn Tracer.is_out_of_sight(self, start: Vec2, halfway: Vec2, end: Vec2) -> Bool {
-  closeup = @closeup else return false
+  :enlarged(closeup) = @view else return false
   longest = @longest * closeup.enlargement
   is_straight(start, halfway, end, longest)
     and not closeup.is_near(halfway, (end - start).length() + 5.0 * stray_share * longest)

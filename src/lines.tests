@@ -1,6 +1,7 @@
 import math { pi }
 import vectors { vec2 }
 import ./aspect { north_pole }
+import ./closeup { Closeup }
 import ./grid { Latitude, Longitude, Point }
 import ./helpers { opposite }
 
@@ -149,7 +150,7 @@ fn check_enlarged_line(
   enlargement = F64(times)
   small_pixel = pixel / enlargement
   closeup = Closeup { middle, reach: vec2(520.0, 420.0) * small_pixel, enlargement }
-  var tracer = Tracer { projection, aspect, longest: 10.0 * small_pixel, closeup }
+  var tracer = Tracer { projection, aspect, longest: 10.0 * small_pixel, view: :enlarged(closeup) }
   tracer.follow(course)
   border = closed(enlarged_outline(projection, 10.0 * small_pixel))
   drawn = tracer.lines + [border]

@@ -2,7 +2,7 @@
 // has one.
 import markup
 import vectors { vec2 }
-import ./closeup { Closeup }
+import ./closeup { Closeup, View }
 import ./figures { Angle, coordinate }
 import ./lines { Line }
 import ./projections { Vec2 }
@@ -44,7 +44,7 @@ pub type Panel {
   pub readonly height: Int,
   pub readonly radius: F64,
   pixels_per_unit: F64,
-  closeup: Closeup?,
+  view: View,
 }
 
 pub fn Panel.new(study: Study) -> Panel {
@@ -54,25 +54,26 @@ pub fn Panel.new(study: Study) -> Panel {
   whole_scale = min(F64(width / 2 - padding) / reach.x, F64(max_height / 2 - padding) / reach.y)
   half_height = (reach.y * whole_scale).round().to_int() else panic("the outline is finite")
   height = 2 * (half_height + padding)
-  closeup = closeup_of(study, vec2(F64(width), F64(height)) / (2.0 * whole_scale))
-  pixels_per_unit = whole_scale * (closeup?.enlargement else 1.0)
+  view = view_of(study, vec2(F64(width), F64(height)) / (2.0 * whole_scale))
+  pixels_per_unit = whole_scale * view.enlargement()
   arc = min(F64(study.request.grid.step()), widest_spacing) * radius_share
   radius = min(arc.to_radians() * pixels_per_unit, max_radius)
-  Panel { height, radius, pixels_per_unit, closeup }
+  Panel { height, radius, pixels_per_unit, view }
 }
 
-fn closeup_of(study: Study, whole_reach: Vec2) -> Closeup? {
-  if not study.request.region.is_given { return none }
+fn view_of(study: Study, whole_reach: Vec2) -> View {
+  if not study.request.region.is_given { return :whole }
   var low = vec2(F64.infinity(), F64.infinity()), high = -low
   count = study.each_drawn(drawn => {
     low = low.min(drawn.center)
     high = high.max(drawn.center)
   })
 
-  if count < 2 { none } else { Closeup.around(low, high, whole_reach) }
+  if count < 2 { return :whole }
+  if Closeup.around(low, high, whole_reach) is some(closeup) { :enlarged(closeup) } else { :whole }
 }
 
-pub fn Panel.is_enlarged(self) -> Bool { @closeup is not none }
+pub fn Panel.is_enlarged(self) -> Bool { @view is :enlarged(_) }
 
 // Whether the ellipses are large enough to show the numbers of their rows.
 pub fn Panel.is_numbered(self) -> Bool { @radius >= least_numbered_radius }
@@ -85,30 +86,12 @@ pub fn Panel.draw<E>(self, study: Study, top: Int, emit: fn(Html) fails E) {
 
   claim if succeeds { write_ellipse.calls.size == study.total(:drawn) }
 
-  longest = longest_straight / @pixels_per_unit
-  border = @path(
-    if @is_enlarged() {
-      lines.enlarged_outline(study.projection, longest)
-    } else {
-      lines.outline(study.projection)
-    }
-  )
-  graticule =
-    lines.graticule(study.projection, study.aspect(), study.request.grid.step(), longest, @closeup)
-  emit(
-    if @is_enlarged() {
-      "<svg id=\"map\" y=\"{top}\" width=\"{width}\" height=\"{@height}\" x=\"{frame_indent}\">"
-    } else {
-      "<svg id=\"map\" y=\"{top}\" width=\"{width}\" height=\"{@height}\">"
-    }
-  )
-
-  // The map's tint goes under the lines and its border over them, so they're separate paths.
+  // With no indent, the attribute is left out.
+  indent: Int? = if @is_enlarged() { frame_indent } else { none }
   emit("""
+    <svg id="map" y="{top}" width="{width}" height="{@height}" x="{indent}">
     <g transform="translate({width / 2} {@height / 2})">
-    <path d="{border}Z" fill="#f2f6fa"/>
-    <path id="graticule" d="{graticule.map(line => @path(line)).join("")}" fill="none" stroke="#8fa3b8" stroke-width="0.6"/>
-    <path id="outline" d="{border}Z" fill="none" stroke="#33475b" stroke-width="1.2"/>{@frame()}
+    {@backdrop(study)}
     <g id="ellipses" stroke="#22303f" stroke-width="{figures.radius(min(@radius / 16.0, 0.8))}" text-anchor="middle">
     """)
   count = study.each_drawn(drawn => write_ellipse(drawn, self, emit))
@@ -118,6 +101,25 @@ pub fn Panel.draw<E>(self, study: Study, top: Int, emit: fn(Html) fails E) {
 
 fn write_ellipse<E>(drawn: Drawn, panel: Panel, emit: fn(Html) fails E) {
   emit(panel.ellipse(drawn))
+}
+
+// All that lies under the ellipses.
+fn Panel.backdrop(self, study: Study) -> Html {
+  longest = longest_straight / @pixels_per_unit
+  border = @path(match @view {
+    :whole => lines.outline(study.projection)
+    :enlarged(_) => lines.enlarged_outline(study.projection, longest)
+  })
+
+  graticule =
+    lines.graticule(study.projection, study.aspect(), study.request.grid.step(), longest, @view)
+
+  // The map's tint goes under the lines and its border over them, so they're separate paths.
+  """
+    <path d="{border}Z" fill="#f2f6fa"/>
+    <path id="graticule" d="{graticule.map(line => @path(line)).join("")}" fill="none" stroke="#8fa3b8" stroke-width="0.6"/>
+    <path id="outline" d="{border}Z" fill="none" stroke="#33475b" stroke-width="1.2"/>{@frame()}
+    """
 }
 
 // Its outer edge is the panel's, where the picture is cut off.
@@ -130,9 +132,7 @@ fn Panel.frame(self) -> Html {
 }
 
 // Returns a position's distance from the middle of the picture.
-fn Panel.pixels(self, position: Vec2) -> Vec2 {
-  (position - (@closeup?.middle else Vec2.zero())) * @pixels_per_unit
-}
+fn Panel.pixels(self, position: Vec2) -> Vec2 { (position - @view.middle()) * @pixels_per_unit }
 
 fn Panel.path(self, line: Line) -> Text {
   "M" + line.map(position => pair(@pixels(position))).join("L")
