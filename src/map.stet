@@ -11,7 +11,7 @@ import ./study { Drawn, Study }
 // In pixels. The padding leaves room for the ellipses that hang over the outline.
 pub const width = 1040
 pub const frame_indent = 10  // keeps an enlarged picture's frame off the page's edge
-const max_height = 840
+pub const max_height = 840
 const padding = 40
 const longest_straight = 10.0
 const least_numbered_radius = 5.0

@@ -6,7 +6,7 @@ import ./figures
 import ./grid { Point }
 import ./map { Band, Panel }
 import ./box { Box }
-import ./region { Region }
+import ./region { Region, max_boxes }
 import ./study { Study, counts_add_up }
 import ./tables { Layout }
 
@@ -19,8 +19,12 @@ const key_height = 110
 // The key's circle can reach above the key, where a whole map has only padding.
 const gap_below_frame = 32
 
-// Under a heading with twelve boxes, the tallest map ends at 1,196.
+// The claims on a page hold for any map that ends by here. That leaves room for the tallest map,
+// with a frame, under the longest heading.
 const max_map_bottom = 1300
+claim map_top(max_boxes) + map.max_height + gap_below_frame <= max_map_bottom
+
+fn map_top(box_line_count: Int) -> Int { heading_height + box_line_count * box_line_height }
 
 type Page { width: Int, height: Int, key_top: Int, measured: Layout, skipped: Layout }
 
@@ -95,8 +99,8 @@ pub fn write<E>(study: Study, emit: fn(Html) fails E) {
   proof counts_add_up(study, study.request.grid.size())
   skipped_count = study.request.count_points() - drawn_count
   box_lines = region_lines(study.request.region)
-  map_top = heading_height + box_lines.size * box_line_height
-  map_bottom = map_top + panel.height + if panel.is_enlarged() { gap_below_frame } else { 0 }
+  top = map_top(box_lines.size)
+  map_bottom = top + panel.height + if panel.is_enlarged() { gap_below_frame } else { 0 }
   Page { width, height, key_top, measured, skipped } = Page(map_bottom, drawn_count, skipped_count)
   emit("""
     <svg xmlns="http://www.w3.org/2000/svg" width="{width}" height="{height}" viewBox="0 0 {width} {height}" font-family="Helvetica, Arial, sans-serif" font-size="12" fill="#22303f">
@@ -109,7 +113,7 @@ pub fn write<E>(study: Study, emit: fn(Html) fails E) {
     emit("<text x=\"{margin}\" y=\"{94 + at * box_line_height}\" font-size=\"14\">{line}</text>")
   }
 
-  panel.draw(study, map_top, emit)
+  panel.draw(study, top, emit)
   emit(key(panel, key_top))
   tables.write_measured(study, measured, emit)
   tables.write_skipped(study, skipped, emit)

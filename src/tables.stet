@@ -9,14 +9,15 @@ const row_height = 15
 const title_height = 34
 const header_height = 20
 const gutter = 30
+const measured_width = 508
 const skipped_width = 300
 
 // A table grows wider only once its blocks are this many rows long.
 const least_full_block = 64
 
 // A column's `edge` is the x of its right side, or of its left if it isn't a column of numbers.
-data Column { header: Text, edge: Int, anchor: Anchor = :end }
-type Anchor = start | end
+data Column { header: Text, edge: Int, alignment: Alignment = :end }
+type Alignment = start | end  // These are SVG's words for it.
 
 const measured_columns: List<Column> = [
   Column { header: "No.", edge: 46 },
@@ -31,7 +32,7 @@ const measured_columns: List<Column> = [
 const skipped_columns: List<Column> = [
   Column { header: "Latitude", edge: 68 },
   Column { header: "Longitude", edge: 150 },
-  Column { header: "Reason", edge: 158, anchor: :start },
+  Column { header: "Reason", edge: 158, alignment: :start },
 ]
 
 // Where a table goes. Its rows run down one block and then down the next, as in a newspaper.
@@ -50,20 +51,19 @@ pub fn measured_layout(row_count: Int, left: Int, top: Int, bottom: Int) -> Layo
   // It keeps above `bottom`, or is short, or is as wide as it's long.
   claim result.area().bottom <= bottom or result.block_rows <= least_full_block or result.is_squat()
 
-  block_width = 508
   rows_that_fit = (bottom - top - title_height - header_height) / row_height
-  rows_of_a_square = (row_count * block_width / row_height).isqrt()
-  longest = max(least_full_block, max(rows_that_fit, rows_of_a_square))
+  square = rows_of_a_square(row_count, measured_width)
+  longest = max(least_full_block, max(rows_that_fit, square))
   blocks = max(1, row_count.ceil_div(longest))
   block_rows = max(1, row_count.ceil_div(blocks))
 
   // Evening out the blocks only shortens them, so they're still no longer than a square's.
   prove block_rows <= longest
-  prove if block_rows <= rows_of_a_square {
-    block_rows * block_rows * row_height <= row_count * block_width
+  prove if block_rows <= square {
+    block_rows * block_rows * row_height <= row_count * measured_width
   }
 
-  Layout { left, top, row_count, block_rows, block_width }
+  Layout { left, top, row_count, block_rows, block_width: measured_width }
 }
 
 // Three blocks fit under the map.
@@ -84,10 +84,14 @@ pub fn wide_skipped_layout(row_count: Int, left: Int, top: Int, right: Int) -> L
   claim result.is_squat()
 
   blocks_that_fit = (right - left) / (skipped_width + gutter)
-  rows_of_a_square = (row_count * (skipped_width + gutter) / row_height).isqrt()
-  block_rows = max(1, min(row_count.ceil_div(blocks_that_fit), rows_of_a_square))
+  square = rows_of_a_square(row_count, skipped_width + gutter)
+  block_rows = max(1, min(row_count.ceil_div(blocks_that_fit), square))
   Layout { left, top, row_count, block_rows, block_width: skipped_width }
 }
+
+// The number of rows in a block at which a table is as tall as it's wide, if each block takes up
+// `width`.
+fn rows_of_a_square(row_count: Int, width: Int) -> Int { (row_count * width / row_height).isqrt() }
 
 // Whether its rows take up no more height than width.
 spec fn Layout.is_squat(self) -> Bool { @block_rows * row_height <= @area().right - @left }
@@ -214,7 +218,7 @@ fn line_of_cells(left: Int, baseline: Int, columns: [Column], cells: [Text]) -> 
   var spans = List<Html>()
   for at, column in columns {
     spans.push(
-      "<tspan x=\"{left + column.edge}\" text-anchor=\"{column.anchor}\">{cells[at]}</tspan>"
+      "<tspan x=\"{left + column.edge}\" text-anchor=\"{column.alignment}\">{cells[at]}</tspan>"
     )
   }
 
