@@ -9,13 +9,6 @@ const widest_step = 0.02
 // A step covers at most this share of the way to the nearest cut.
 const step_share = 0.125
 
-// Beside Mollweide's poles, its outline curves ever more sharply, and a step north goes almost the
-// same way on the map as a step east. The scale in a direction between them is what's left when the
-// two cancel, which multiplies their errors by thousands. So within this many degrees of a pole, a
-// step north covers a far smaller share.
-const mollweide_cap = 0.25
-const mollweide_share = 0.0078125
-
 // In degrees. Nearer a cut than this, the rounding in the place itself would show in the scale.
 const least_clearance = 1e-7
 
@@ -44,8 +37,7 @@ pub fn jacobian(projection: Projection, place: Place) -> Jacobian? {
     :azimuthal => (place.latitude - projection.lowest, 180.0)
   }
 
-  is_in_cap = projection is :mollweide and to_edge < mollweide_cap
-  latitude_step = try step_within(to_edge, if is_in_cap { mollweide_share } else { step_share })
+  latitude_step = try step_within(to_edge, latitude_share(projection, to_edge))
   longitude_step = try step_within(to_seam, step_share)
   north = slope(projection, place, :latitude, latitude_step)
   east = if place.latitude == 90.0 {
@@ -67,6 +59,15 @@ pub fn jacobian(projection: Projection, place: Place) -> Jacobian? {
 fn step_within(clearance: F64, share: F64) -> F64? {
   if clearance < least_clearance { return none }
   min(widest_step, clearance * share)
+}
+
+// The share of the way to the edge that a step north may cover, from `to_edge` degrees away.
+//
+// Beside Mollweide's poles, its outline curves ever more sharply, and a step north goes almost the
+// same way on the map as a step east. The scale in a direction between them is what's left when the
+// two cancel, which multiplies their errors by thousands. So the step is far shorter there.
+fn latitude_share(projection: Projection, to_edge: F64) -> F64 {
+  if projection is :mollweide and to_edge < 0.25 { step_share / 16.0 } else { step_share }
 }
 
 type Axis = latitude | longitude
