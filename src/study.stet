@@ -1,5 +1,5 @@
-// What becomes of each of a request's points on one projection. ./numbering says what the passes
-// here have to do, and proves that this lists each point once.
+// What becomes of each of a request's points on one projection. numbering.stet has the terms that
+// the claims here use, and proves that each point is listed once.
 import ./aspect { Aspect }
 import ./grid { Point }
 import ./indicatrix { Indicatrix }
@@ -38,6 +38,9 @@ fn Study.each_with<E>(self, fate: Fate, handle: fn(Int, Point, Outcome) fails E)
       point = grid.point(index)
       if region.first_box_with(point) != box { continue }
       outcome = survey(@projection, aspect, point)
+
+      // Without this step, the proof needs a long search.
+      prove fate_of(outcome) == @fate(point)
       if fate_of(outcome) != fate { continue }
       number += 1
       prove @is_nth(number, point, outcome)
