@@ -1,6 +1,6 @@
 // Reads the values on the command line. Each `misfit` is the refusal of a value that can't be read.
 import ./box { Box }
-import ./grid { Degrees, Grid, Latitude, Longitude, Point, Spacing }
+import ./grid { Degrees, Latitude, Longitude, Point, Spacing }
 import ./projections { Projection }
 
 // `projection` is none to compare them all.
@@ -58,29 +58,31 @@ pub GivenBox is FromText {
   }
 }
 
-// The limit has to apply to numbers that Degrees can't hold too, such as 1e-7 and 1e13.
-pub data GivenSpacing { grid: Grid }
+// The limit has to apply to numbers that Degrees can't hold too, such as 1e-7 and 1e13. If the
+// number is vast, `degrees` isn't that number, though it gives the same grid.
+pub data GivenSpacing { degrees: Spacing, is_vast: Bool = false }
 
 pub GivenSpacing is Shown {
-  fn text(self) -> Text { "{@grid.step()}" }
+  fn text(self) -> Text { "{@degrees}" }
 }
 
 pub GivenSpacing is FromText {
   misfit = "must be 0.25 or more, with at most 6 decimal places"
 
   fn read(text: Str) -> GivenSpacing? {
-    if Degrees.read(text) is some(degrees) and degrees < too_wide {
-      return GivenSpacing { grid: Grid { spacing: try Spacing.of(degrees) } }
+    if Degrees.read(text) is some(degrees) and degrees < least_vast {
+      return GivenSpacing { degrees: try Spacing.of(degrees) }
     }
 
-    if is_too_wide(text) { GivenSpacing { grid: Grid { spacing: none } } } else { none }
+    // Every spacing over 180° gives the same single point.
+    if is_vast_number(text) { GivenSpacing { degrees: 360, is_vast: true } } else { none }
   }
 }
 
 // Degrees ends here, at about 9.2e12.
-const too_wide = Degrees.units(Int.max_value())
+const least_vast = Degrees.units(Int.max_value())
 
-fn is_too_wide(text: Str) -> Bool {
+fn is_vast_number(text: Str) -> Bool {
   number = text.parse_float() catch e { return e is :too_large and not text.starts_with("-") }
-  number >= F64(too_wide)
+  number >= F64(least_vast)
 }

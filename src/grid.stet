@@ -14,30 +14,24 @@ const half_turn = 180_000_000
 
 // The points where multiples of the spacing cross. They're numbered from north to south, and from
 // west to east along each parallel, and worked out on demand, so a fine grid takes no memory.
-// `spacing` is none if it's too wide for Degrees to hold.
-pub data Grid { spacing: Spacing? }
-
-// The spacing to compute with. All spacings over 180° give the same single point, so a full turn
-// serves for one that can't be held.
-pub fn Grid.step(self) -> Spacing { @spacing else 360 }
+pub data Grid { spacing: Spacing }
 
 // The grid as a user would describe it. A pole has longitude 0, and 180°W goes by the name 180°E.
 pub spec fn Grid.has(self, point: Point) -> Bool {
-  spacing = @spacing else return point.latitude == 0 and point.longitude == 0
-  point.latitude.units % spacing.units == 0
-    and point.longitude.units % spacing.units == 0
+  point.latitude.units % @spacing.units == 0
+    and point.longitude.units % @spacing.units == 0
     and point.longitude != -180
     and (point.longitude == 0 or -90 < point.latitude < 90)
 }
 
 // Counts the multiples of the spacing that are above 0 and below `limit`.
-fn Grid.steps_below(self, limit: Int) -> Int { (limit - 1) / @step().units }
+fn Grid.steps_below(self, limit: Int) -> Int { (limit - 1) / @spacing.units }
 
 fn Grid.parallel_count(self) -> Int { 2 * @steps_below(quarter_turn) + 1 }
 
 fn Grid.meridian_count(self) -> Int { @steps_below(half_turn) + 1 + @steps_below(half_turn + 1) }
 
-fn Grid.has_poles(self) -> Bool { quarter_turn % @step().units == 0 }
+fn Grid.has_poles(self) -> Bool { quarter_turn % @spacing.units == 0 }
 
 pub fn Grid.size(self) -> Int {
   // Every grid is small enough for its report to finish. This many points make about 670 MB.
@@ -62,12 +56,12 @@ pub fn Grid.point(self, index: Int) -> Point {
 fn Grid.crossing(self, index: Int) -> Point {
   steps_north = @steps_below(quarter_turn) - index / @meridian_count()
   steps_east = index % @meridian_count() - @steps_below(half_turn)
-  Point { latitude: @step() * steps_north, longitude: @step() * steps_east }
+  Point { latitude: @spacing * steps_north, longitude: @spacing * steps_east }
 }
 
 pub spec fn Grid.index_of(self, point: Point) -> Int {
-  row = @steps_below(quarter_turn) - point.latitude.units / @step().units
-  column = @steps_below(half_turn) + point.longitude.units / @step().units
+  row = @steps_below(quarter_turn) - point.latitude.units / @spacing.units
+  column = @steps_below(half_turn) + point.longitude.units / @spacing.units
   if point.latitude == 90 { return 0 }
   if point.latitude == -90 { return @size() - 1 }
   row * @meridian_count() + column + if @has_poles() { 1 } else { 0 }
@@ -87,8 +81,8 @@ pub proof fn no_point_is_missed(grid: Grid, point: Point) {
 
   // Away from the poles, dividing the index by the length of a row gives back the row and column.
   if -90 < point.latitude < 90 {
-    north = point.latitude.units / grid.step().units
-    east = point.longitude.units / grid.step().units
+    north = point.latitude.units / grid.spacing.units
+    east = point.longitude.units / grid.spacing.units
     row = grid.steps_below(quarter_turn) - north
     column = grid.steps_below(half_turn) + east
     prove 0 <= column < grid.meridian_count()

@@ -1,6 +1,6 @@
 import ./helpers { at }
 
-fn points(spacing: Spacing?) -> List<Point> {
+fn points(spacing: Spacing) -> List<Point> {
   grid = Grid { spacing }
   List.filled_by(grid.size(), index => grid.point(index))
 }
@@ -8,7 +8,6 @@ fn points(spacing: Spacing?) -> List<Point> {
 expect points(90) == [at(90, 0), at(0, -90), at(0, 0), at(0, 90), at(0, 180), at(-90, 0)]
 expect points(180) == [at(0, 0), at(0, 180)]
 expect points(1_000_000_000_000) == [at(0, 0)]
-expect points(none) == [at(0, 0)]
 expect Grid { spacing: 30 }.size() == 62
 
 test "a spacing that no float holds still reaches the last meridian and both poles" {

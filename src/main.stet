@@ -53,8 +53,7 @@ data Options {
   // the point to put in the middle of the whole map, north up (not with --pole)
   center: GivenPoint?,
   region: List<GivenBox>,  // keep only the grid points in this box, edges included
-  // between grid points, at least 0.25
-  spacing: GivenSpacing = GivenSpacing { grid: Grid { spacing: 30 } },
+  spacing: GivenSpacing = GivenSpacing { degrees: 30 },  // between grid points, at least 0.25
   out: cli.File?,  // save the SVG or the CSV here, instead of printing it
 }
   where pole is none or center is none, "--center can't be used with --pole",
@@ -72,8 +71,9 @@ Options is cli.Cli {
 fn Options.request(self) -> Request {
   Request {
     anchor: @anchor(),
-    grid: @spacing.grid,
+    grid: Grid { spacing: @spacing.degrees },
     region: Region(@region.map(given => given.box)),
+    is_spacing_vast: @spacing.is_vast,
   }
 }
 

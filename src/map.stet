@@ -56,7 +56,7 @@ pub fn Panel.new(study: Study) -> Panel {
   height = 2 * (half_height + padding)
   view = view_of(study, vec2(F64(width), F64(height)) / (2.0 * whole_scale))
   pixels_per_unit = whole_scale * view.enlargement()
-  arc = min(F64(study.request.grid.step()), widest_spacing) * radius_share
+  arc = min(F64(study.request.grid.spacing), widest_spacing) * radius_share
   radius = min(arc.to_radians() * pixels_per_unit, max_radius)
   Panel { height, radius, pixels_per_unit, view }
 }
@@ -112,7 +112,7 @@ fn Panel.backdrop(self, study: Study) -> Html {
   })
 
   graticule =
-    lines.graticule(study.projection, study.aspect(), study.request.grid.step(), longest, @view)
+    lines.graticule(study.projection, study.aspect(), study.request.grid.spacing, longest, @view)
 
   // The map's tint goes under the lines and its border over them, so they're separate paths.
   """

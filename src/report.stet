@@ -128,8 +128,8 @@ fn subtitle(study: Study) -> Text {
     (_, :world) => "The map's pole is at {figures.position(point)}"
   }
 
-  spacing = study.request.grid.spacing else return "{aspect}, with a single grid point."
-  "{aspect}, with a grid point every {figures.degrees(spacing)}."
+  if study.request.is_spacing_vast { return "{aspect}, with a single grid point." }
+  "{aspect}, with a grid point every {figures.degrees(study.request.grid.spacing)}."
 }
 
 // A line for each box that was given.

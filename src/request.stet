@@ -3,7 +3,12 @@ import ./aspect { Anchor }
 import ./grid { Grid, Point }
 import ./region { Region }
 
-pub data Request { anchor: Anchor, grid: Grid, region: Region }
+pub data Request {
+  anchor: Anchor,
+  grid: Grid,
+  region: Region,
+  is_spacing_vast: Bool = false,  // the user's spacing was too wide to hold, so it can't be quoted
+}
 
 // Whether this is one of the region's grid points.
 pub spec fn Request.has(self, point: Point) -> Bool { @grid.has(point) and @region.has(point) }
