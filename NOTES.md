@@ -36,7 +36,7 @@
 - The grid starts from the equator and the prime meridian, and stays on the earth when the aspect
   is oblique. It has the poles only if the spacing divides 90, even for a box that reaches one.
 - A pole is one grid point, and its ellipse's arms are those of the prime meridian.
-- 180°E is 180°W, so a box from 180 to -180 is one meridian. Only -180 to 180 goes all round.
+- 180°E is 180°W, so a box from 180 to -180 is one meridian.
 - With `--pole`, the middle of a world map lies due south of that pole.
 - With `--center` at a pole of the earth, the meridian that's named runs down the page from the
   North Pole, and up the page from the South Pole.
@@ -49,12 +49,10 @@
   thirds, about the middle of the box that holds the ellipses' centers. If they span that much
   already, it's the whole map, with no frame.
 - An enlarged picture's frame has no say in which points are "outside the map's frame".
-- An undistorted ellipse's radius is a fifth of the spacing, and at most 6° and 40 pixels. Ellipses
-  are never shrunk to fit, so one that outgrows the picture is cut off at its border.
-- Ellipses show their row numbers unless they're too small to, and each has its position as a tooltip.
-- Meridians and parallels are drawn at the least multiple of the spacing that's 10° or more, or in
-  an enlarged picture 10° divided by the enlargement. They fill the picture, and not just the region.
+- An undistorted ellipse's radius is a fifth of the spacing, and at most 6°. Ellipses are never
+  shrunk to fit, so one that outgrows the picture is cut off at its border.
+- Meridians and parallels are drawn at the least multiple of the spacing that leaves their least gap,
+  which is 10° on a whole map. They fill the picture, and not just the region.
 - The warning of too few points advises a finer spacing even at 0.25°, where there's none.
 - A save that's interrupted, as by Ctrl-C, may leave its hidden partial file beside the output,
   until the next save to that name.
-- A scale below 0.01, or of 1,000 or more, is written with an exponent, as in 1.800e8.

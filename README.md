@@ -1,35 +1,76 @@
 # Tissot distortion report
 
-Shows where a map projection stretches and squashes the earth. It writes one SVG: the map with a
-Tissot ellipse at each grid point, a table of each point's scales and largest angular error, and a
-list of the points that were skipped, each with its reason. It can also rank all of its projections
-for one region.
+Every flat map stretches and squashes the earth somewhere. This program shows where, and by how
+much, so that a cartographer can choose a projection for an atlas. It draws a report on one
+projection as an SVG page, or ranks all thirteen of its projections for a region as CSV.
+
+The report uses Tissot ellipses. Imagine a tiny circle drawn on the globe. The map turns it into an
+ellipse, whose size and shape show what the map does to the ground at that point. The program draws
+one, magnified, at each point of a grid of latitudes and longitudes.
+
+## Making a report
+Run these in the project's folder, and then open mercator.svg in a web browser:
 
     stet build
+    tmp/main mercator -o mercator.svg
+
+### Reading the picture
+The map has its outline, its meridians and its parallels, but no coastlines. The circle in the key,
+under the map, is what every ellipse would look like if nothing were distorted.
+
+- An ellipse with more area than that circle means that the map enlarges the ground there, and one
+  with less means that it shrinks it.
+- An ellipse that isn't round means that the map stretches one direction more than another, and so
+  changes angles and shapes. Its color shows by how much, from green for under 1° to red for 50°
+  and up.
+- Its dark arm points north along the meridian, and its pale arm points east along the parallel.
+- It shows the number of its row in the table, unless it's too small to, and has its position as a
+  tooltip.
+
+On Mercator's map every ellipse is a green circle, and they grow toward the poles. So that map keeps
+shapes, but exaggerates the far north and south.
+
+### Reading the table
+The table beside the map has a row for each ellipse. This one is from mercator.svg:
+
+| No. | Latitude | Longitude | Meridian | Parallel | Area scale | Angular error |
+|-|-|-|-|-|-|-|
+| 6 | 60°N | 0° | 2.000 | 2.000 | 4.000 | 0.00° |
+
+Meridian and Parallel are the scales along the two arms, where 1 is true, so distances here are
+doubled both ways. Area scale says that areas are four times too large. Angular error is the most by
+which the map changes any angle at that point. A scale below 0.01, or of 1,000 or more, is written
+with an exponent, as in 1.800e8.
+
+A grid point that can't have an ellipse is listed with its reason, which is explained under
+[Why a point is skipped](#why-a-point-is-skipped). That list is under the map, in three blocks. If
+that would make the page more than twice as tall as it's wide, it spreads out under both the map and
+the table instead.
+
+## Options
+Without `-o`, the report is printed. The other options turn the earth under the map, choose a part of
+it, or change the grid:
+
     tmp/main winkel-tripel > winkel.svg
     tmp/main hammer --pole 45,10 --spacing 15 -o oblique.svg
     tmp/main azimuthal-equidistant --pole -33.9,151.2 -o sydney.svg
 
 | Argument | Meaning |
 |-|-|
-| `PROJECTION` | A world map: `equirectangular`, `mercator`, `cylindrical-equal-area`, `sinusoidal`, `mollweide`, `equal-earth`, `hammer` or `winkel-tripel`. Or an azimuthal one: `azimuthal-equidistant`, `azimuthal-equal-area`, `stereographic`, `orthographic` or `gnomonic`. Or `compare`, to rank them all. |
-| `-p`, `--pole LAT,LON` | The point to use as a world map's north pole, or as an azimuthal map's center. South and west are negative. The default is `90,0`, and `90,LON` just moves the central meridian. A south-up world map of Greenwich takes `--pole -90,180`, since `-90,0` puts 180° in the middle. |
-| `-c`, `--center LAT,LON` | The point to put in the middle of the whole map, with its meridian upright and north up. On an azimuthal map it's the same as `--pole`, and on a world map `--center -30,20` measures as `--pole 60,20` does. It can't be used with `--pole`. |
-| `-r`, `--region SOUTH,WEST,NORTH,EAST` | Keeps only the grid points in this box, edges included, and enlarges the picture to suit. Give it up to 12 times for a region in several boxes. |
-| `-s`, `--spacing DEGREES` | The distance between grid points, 30 by default. The finest is 0.25, for every projection, pole and region. |
-| `-o`, `--out FILE` | Saves the SVG or the CSV, all or nothing, instead of printing it. |
+| `PROJECTION` | The world maps are `equirectangular`, `mercator`, `cylindrical-equal-area`, `sinusoidal`, `mollweide`, `equal-earth`, `hammer` and `winkel-tripel`. The azimuthal maps, which are round, are `azimuthal-equidistant`, `azimuthal-equal-area`, `stereographic`, `orthographic` and `gnomonic`. Give `compare` to rank them all. |
+| `-p`, `--pole LAT,LON` | This point becomes a world map's north pole, or an azimuthal map's center. South and west are negative. The default is `90,0`, and `90,LON` just moves the central meridian. A south-up world map of Greenwich takes `--pole -90,180`, since `-90,0` puts 180° in the middle. |
+| `-c`, `--center LAT,LON` | This point goes in the middle of the whole map, with its meridian upright and north up. On an azimuthal map it's the same as `--pole`, and on a world map `--center -30,20` measures as `--pole 60,20` does. It can't be used with `--pole`. |
+| `-r`, `--region SOUTH,WEST,NORTH,EAST` | Only the grid points in this box are kept, edges included, and the picture is enlarged to suit. Give it up to 12 times for a region in several boxes. |
+| `-s`, `--spacing DEGREES` | This is the distance between grid points, which is 30 by default. The finest is 0.25, for every projection, pole and region. |
+| `-o`, `--out FILE` | The SVG or the CSV is saved in this file, all or nothing, instead of being printed. |
 
 Only `--region` may be repeated. A second `--pole`, `--center`, `--spacing` or `--out` is refused, in
 either spelling and even with the same value. The message names the option, and nothing is written.
 
-Angles may have up to six decimal places. It exits with 2 for a bad command line, and with 1 if the
-file can't be written. Any spacing runs in a few megabytes of memory, but the output grows quickly:
-a 1° grid makes 41 MB in about a second, and the finest grid 670 MB in about 20 seconds. `compare` takes
-as long on that grid.
-
-No page is more than twice as tall as it's wide. The table is beside the map, and the skipped points
-are under the map in three blocks. If that would make the page too long, they spread out under both
-the map and the table instead.
+Angles may have up to six decimal places. The program exits with 2 for a bad command line, and with 1
+if the file can't be written. Any spacing runs in a few megabytes of memory, but the output grows
+quickly: a 1° grid makes 41 MB in about a second, and the finest grid 670 MB in about 20 seconds.
+`compare` takes as long on that grid.
 
 ## Choosing the projection for a plate
 For Europe, give its box and its middle, and compare:
@@ -49,12 +90,12 @@ draw it with the same options:
 
 | Column | Meaning |
 |-|-|
-| `score` | 100 times the weighted standard deviation of the natural logarithms of each point's largest and smallest scale. Lower is better. |
-| `mean_angle`, `max_angle` | The weighted mean of the angular errors, and the largest, in degrees. |
-| `min_area`, `max_area` | The extreme area scales, written as in the report's table. |
-| `measured` | The points with ellipses. The five figures cover only these. |
-| `hidden` | The points that are "beyond the horizon" or "outside the map's frame". |
-| `skipped` | The points that have any other reason. |
+| `score` | This is 100 times the weighted standard deviation of the natural logarithms of each point's largest and smallest scale. Lower is better. |
+| `mean_angle`, `max_angle` | These are the weighted mean of the angular errors, and the largest, in degrees. |
+| `min_area`, `max_area` | These are the extreme area scales, written as in the report's table. |
+| `measured` | This counts the points with ellipses. The five figures cover only these. |
+| `hidden` | This counts the points that are "beyond the horizon" or "outside the map's frame". |
+| `skipped` | This counts the points that have any other reason. |
 
 A point weighs the cosine of its latitude on the earth, so a pole weighs nothing. With no weight,
 `score` and `mean_angle` are empty, and with no measured point all five figures are. Lines with a
@@ -116,37 +157,36 @@ So Alaska has rows 61 to 80, and Hawaii 81 and 82. A point that boxes share coun
 under the first of them. The heading has a line for each box, and the one picture is enlarged to suit
 all of the ellipses. Each line of `compare` covers the whole region, whatever the order of its boxes.
 
-A thirteenth box is refused, and so is any that would be refused alone. At the default spacing:
+A thirteenth box is refused, and so is any that would be refused alone. At the default spacing,
+Hawaii's box has no grid point:
 
+    $ tmp/main compare -r 25,-125,49,-67 -r 54,-168,71,-141 -r 19,-160,22,-155
     tissot: --region box 3 of 3 (19,-160,22,-155) has no grid point at this spacing (see --help)
 
 ## Why a point is skipped
-| Reason | Where |
-|-|-|
-| infinitely distorted | The projection's own scale has no bound: the poles of most world maps, the point opposite an azimuthal map's center, and the gnomonic horizon. |
-| at a corner of the map | The poles of the sinusoidal and Hammer maps, where the scale is finite but has no single value. |
-| on the seam | The line along which a world map is cut open. |
-| on the horizon | The rim of the orthographic map. |
-| beyond the horizon | The half of the earth that an orthographic or gnomonic map can't show. |
-| outside the map's frame | Beyond 85° on Mercator's map, or over 125° (stereographic) or 65° (gnomonic) from the center. |
-| too near the edge to measure | So near a cut that a step short enough to miss it is lost in rounding. This only happens within 0.01°. |
-
-## What's proved, and what isn't
-The proofs are about which points a report has, their order, why any are skipped, the shape of its
-page and which warnings apply. These are only tested:
-- that the figures and the picture are right, and so the scores and the ranking of `compare`
-- reading the command line, with its limit of 12 boxes, its refusal of repeats, its messages and its
-  exit codes
-- that the warnings are written, once each and in order, only after a comparison is printed or saved,
-  and that they never change the CSV or the exit code
-- turning each ellipse, row and line of `compare` into text
-- turning the earth for `--pole` or `--center`. The proofs go by a point's position after that turn,
-  rounded to 1e-12°, so a point that near a cut counts as on it.
-
 A *cut* is where a map breaks off: its seam, a world map's pole, a horizon, or the point opposite an
 azimuthal map's center. Distances from a cut are in the map's own latitude or longitude.
 
-Proved:
+| Reason | Meaning |
+|-|-|
+| infinitely distorted | The projection's own scale has no bound. That's so at the poles of most world maps, at the point opposite an azimuthal map's center, and on the gnomonic horizon. |
+| at a corner of the map | The point is a pole of the sinusoidal or Hammer map, where the scale is finite but has no single value. |
+| on the seam | It's on the line along which a world map is cut open. |
+| on the horizon | It's on the rim of the orthographic map. |
+| beyond the horizon | It's in the half of the earth that an orthographic or gnomonic map can't show. |
+| outside the map's frame | It's beyond 85° on Mercator's map, or over 125° (stereographic) or 65° (gnomonic) from the center. |
+| too near the edge to measure | Scales are measured by a short step each way. The point is so near a cut that a step short enough to miss it is lost in rounding. This only happens within 0.01°. |
+
+## What's proved, and what's only tested
+The proofs are about which points a report has, their order, why any are skipped, the shape of its
+page and which warnings apply. That the figures and the picture are right is only tested, and so are
+the scores and the ranking of `compare`. `stet prove` checks the proofs, and `stet test --scripts`
+runs the tests.
+
+### Proved
+The proofs go by a point's position after the earth is turned for `--pole` or `--center`. That's
+rounded to 1e-12°, so a point that near a cut counts as on it.
+
 - The grid has each point whose latitude and longitude are multiples of the spacing, exactly once,
   and no other. It never has more than 1,040,000.
 - A point is in a region exactly when it's in one of its boxes, by the rules above. Without
@@ -171,44 +211,48 @@ Proved:
   only tested.
 - Every other reason that's given is true of its point. No point is drawn that's on a cut, beyond
   the horizon or outside the map's frame.
-- Only a point within 0.01° of a cut can be "too near the edge to measure". Which of those points are
-  given up isn't proved.
+- A point on the map that's 0.01° or more from every cut is never skipped. This is checked on every
+  run: if rounding had spoiled its measurement, the program would stop instead. Which nearer points
+  are given up as "too near the edge to measure" isn't proved.
 - Each row gets a space of its own inside its table. Both tables fit on the page, clear of each other
   and of the room that's kept for the heading, the map and the key. That what's drawn stays in its
   space is only tested.
 - The page is never more than twice as tall as it's wide, however many rows either table has. That
   assumes that the heading and the map take at most 1,300 pixels, which is checked on every run.
 
-Checked on every run, and tested never to fail:
-- Each computed number is turned into a decimal before it's written, so a NaN or an infinity would
-  stop the program instead of reaching the SVG or the CSV.
-- A point on the map that's 0.01° or more from every cut is proved never to be skipped. If rounding
-  had spoiled its measurement, the program would stop instead.
+### Only tested
+These cover what the proofs leave out, which includes reading the command line, turning the earth,
+and turning each ellipse, row and line of `compare` into text.
 
-What the tests check:
 - The table, the ellipses, the reasons and the outline agree with an independent model that works to
-  70 digits (test/model.py). It covers every projection in six aspects, and in 54 more that put grid
-  points from 0.000001° to 0.2° from the map's poles, its seam, its horizon and the point opposite
-  its center. Figures are right to their last digit, but in those 54, a scale within a degree of a
-  cut may be off by a further 2 parts in 100,000. Seven more aspects are given by `--center`, and
-  four put a point beside the pole of an oblique Mollweide map.
+  70 digits (test/model.py). It covers every projection with the earth turned in six ways, and in 54
+  more that put grid points from 0.000001° to 0.2° from the map's poles, its seam, its horizon and the
+  point opposite its center. Figures are right to their last digit, but in those 54, a scale within a
+  degree of a cut may be off by a further 2 parts in 100,000. Seven more turns are given by
+  `--center`, and four put a point beside the pole of a tilted Mollweide map.
+- Up to the cuts, equal-area maps keep an area scale of 1, maps that keep shapes have no angular
+  error, and every projection's scale in every direction matches the derivatives of the textbook's
+  formulas.
+- No run stops at one of the checks above, or at a NaN or an infinity. Each computed number is turned
+  into a decimal before it's written, so one of those would stop the program instead of reaching the
+  SVG or the CSV.
 - Each line of `compare` has the counts and the extremes of that projection's report, and the model's
   score and mean angle (test/compare.py).
-- A region's picture is enlarged as far as it should be, and has its frame, a true key and the right
-  gap between its lines (test/closeup.py). Enlarged up to 100 times, the lines and the border still
-  keep within a quarter of a pixel of their course.
-- 113 reports without `--center` or `--region` are the same, byte for byte, as before there were such
-  options. 78 more, and 6 comparisons, with one `--region` or none, are the same as before there could
-  be several. Three whose pages were too long have the same picture and rows (test/unchanged.sh).
-- Up to the cuts, equal-area maps keep an area scale of 1, conformal maps have no angular error, and
-  every projection's scale in every direction matches the derivatives of the textbook's formulas.
 - An ellipse has the color that the key gives for its row's angular error (test/colors.py).
-- Going by Helvetica's widths, no text in the heading, the key or the tables is off the page or
-  covered, and each cell is under its own header (test/layout.py). Ellipses may overlap each other.
 - Meridians and parallels break at the cuts, keep within about a quarter of a pixel of their true
   course, and run along the arms of the ellipses that they meet (test/graticule.py).
 - The border is solid and dark all round, with no meridian or parallel over it. Those show everywhere
   inside it, and the ellipses are on top of both (test/border.py).
-- A spacing under 0.25° is refused with nothing written, and no wider one is refused for its size.
-  The finest grid runs to its end (test/finest.sh, test/finest_compare.sh, test/finest_boxes.sh).
+- A region's picture is enlarged as far as it should be, and has its frame, a true key and the right
+  gap between its lines (test/closeup.py). Enlarged up to 100 times, the lines and the border still
+  keep within a quarter of a pixel of their course.
+- Going by Helvetica's widths, no text in the heading, the key or the tables is off the page or
+  covered, and each cell is under its own header (test/layout.py). Ellipses may overlap each other.
+- A bad command line, such as a thirteenth box, a repeated option or a spacing under 0.25°, gets its
+  message and its exit code, and nothing is written. No wider spacing is refused for its size, and the
+  finest grid runs to its end (test/finest.sh, test/finest_compare.sh, test/finest_boxes.sh).
+- The warnings are written once each and in order, only after a comparison is printed or saved, and
+  never change the CSV or the exit code.
 - A failed save leaves the old file.
+- The help is pinned byte for byte, and so are every projection's report and the comparison, for 23
+  sets of options (test/unchanged.sh).
